@@ -32,7 +32,9 @@ spec fn lack_merle(puppies: Map<List<Allele>, Size>) -> Bool {
 
 fn by_coat(ways_by_alleles: Map<List<Allele>, Size>) -> Map<Coat, Size> {
   claim result.values().sum() == ways_by_alleles.values().sum()
-  claim if lack_merle(ways_by_alleles) { every coat, _ in result { coat.merle is :absent } }
+  claim if lack_merle(ways_by_alleles) {
+    every coat, _ in result { coat.merle is :absent }
+  }
 
   var ways_by_coat = Map<Coat, Size>()
   for alleles, ways in ways_by_alleles { ways_by_coat.get_or_insert(coat.of(alleles), 0) += ways }

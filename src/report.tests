@@ -1,0 +1,25 @@
+import ./samples
+
+test "a line has the health warning just when it's for a double merle" {
+  coats = samples.all_coats()
+  text = listing(coats.map(coat => Outcome { coat, chance: 1 }), [])
+  expect text.lines().size == coats.size
+  for at, line in text.lines() {
+    expect line.contains(coats[at].name())
+    expect line.contains("Health warning") == (coats[at].merle is :double)
+  }
+}
+
+test "whatever is typed, a mistake's position is inside it or just past its end" (
+  start: u8,
+  rest: Text,
+) {
+  valid = "E/e Bb D/D|d kbr/ky atat M/m"
+  typed = "{valid.first_bytes(Int(start) % 29)}{rest}"
+  _ = notation.parse(typed) catch mistake {
+    expect 1 <= mistake.position <= typed.char_count() + 1
+    expect typed[..mistake.position - 1].is_ascii()
+    expect rejection("mother", typed, mistake).lines()[2].size == 2 + mistake.position
+    return
+  }
+}
