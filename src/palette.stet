@@ -1,0 +1,107 @@
+// The colors that a coat is painted with.
+import shading { Rgb, srgb }
+import ./coat { Coat, Markings, Merle, Pigment }
+
+// A marking that's none isn't painted.
+pub data Palette {
+  fur: Rgb,
+  nose: Rgb,
+  eyes: Rgb,
+  dark_tips: Rgb? = none,  // on the crown, ears and shoulders of a sable
+  stripes: Rgb? = none,
+  patches: Rgb? = none,
+  points: Rgb? = none,
+  point_stripes: Rgb? = none,
+  mask: Rgb? = none,
+}
+
+pub fn of(coat: Coat) -> Palette {
+  // Patches are painted on every merle that isn't recessive red, and on nothing else.
+  claim (result.patches is not none) == (coat.merle is not :absent and coat.pattern is not :red)
+
+  // A recessive red has no dark fur at all.
+  claim if coat.pattern is :red {
+    result.dark_tips is none
+      and result.stripes is none
+      and result.mask is none
+      and result.points is none
+      and result.point_stripes is none
+  }
+
+  shades = shades_of(coat.pigment)
+  var palette = Palette { fur: shades.dark, nose: shades.nose, eyes: shades.eyes }
+  match coat.pattern {
+    :solid => {}
+    :agouti(markings) => palette.add_markings(markings, shades)
+    :red => palette.fur = shades.red
+  }
+
+  if coat.has_patches() { palette.add_merle(coat.merle, shades) }
+  palette
+}
+
+data Shades { dark: Rgb, red: Rgb, nose: Rgb, eyes: Rgb }
+
+// Brown warms a dog's colors, and dilute washes them out.
+table shades_of(pigment: Pigment) -> Shades {
+  :black => shades(0x29262a, 0xb4571f, 0x0e0d0f, 0x5e3517)
+  :liver => shades(0x63371f, 0xcf7430, 0x7a4435, 0xb07a28)
+  :blue  => shades(0x646c79, 0xd29c6c, 0x454d5c, 0x9a7c42)
+  :lilac => shades(0x9c8783, 0xe6b98f, 0x8f6c72, 0xbfa65e)
+}
+
+fn shades(dark: u32, red: u32, nose: u32, eyes: u32) -> Shades {
+  Shades { dark: srgb(dark), red: srgb(red), nose: srgb(nose), eyes: srgb(eyes) }
+}
+
+const straw = srgb(0xe9c288)
+const ash = srgb(0xbdb6a8)
+const milk = srgb(0xf6f3ee)
+const ice_blue = srgb(0x86bbdd)
+
+fn Palette.add_markings(edit self, markings: Markings, shades: Shades) {
+  tan = shades.red.mix(straw, 0.35)
+  stripes: Rgb? = if markings.has_brindle { shades.dark } else { none }
+  match markings.agouti {
+    :tan_points => {
+      @points = tan
+      @point_stripes = stripes
+    }
+    :sable => {
+      @fur = tan
+      @dark_tips = shades.dark.mix(tan, 0.15)
+      @stripes = stripes
+    }
+    :wolf_sable => {
+      @fur = tan.mix(ash, 0.75).mix(shades.dark, 0.3)
+      @dark_tips = shades.dark
+      @points = tan.mix(milk, 0.6)
+      @stripes = stripes
+      @point_stripes = stripes
+    }
+  }
+
+  if markings.has_mask { @mask = shades.dark }
+}
+
+// Merle fades the fur, and leaves patches at full strength. Two copies fade it almost to white.
+fn Palette.add_merle(edit self, merle: Merle, shades: Shades) {
+  @patches = shades.dark.mix(@fur, 0.12)
+  @eyes = ice_blue
+  @fur = @fur.mix(milk, if merle is :double { 0.93 } else { 0.36 })
+  if merle is :double {
+    @dark_tips = @dark_tips.map(faded)
+    @stripes = @stripes.map(faded)
+    @points = @points.map(faded)
+    @point_stripes = @point_stripes.map(faded)
+    @mask = @mask.map(faded)
+  }
+}
+
+fn faded(color: Rgb) -> Rgb { color.mix(milk, 0.3) }
+
+// As CSS writes it, such as #b4571f.
+pub fn hex(color: Rgb) -> Text {
+  [red, green, blue, _] = color.opaque().to_packed().le_bytes()
+  "#{red.hex(2)}{green.hex(2)}{blue.hex(2)}"
+}
