@@ -4,18 +4,23 @@ import ./genes { Parent }
 import ./litter
 import ./notation
 import ./report
+import ./sheet
 
-// Lists the coat colors that two dogs' puppies may have, with the chance of each.
+// Lists the coat colors that two dogs' puppies may have, with the chance of each, and saves a
+// picture of them.
 //
 // A genotype has two alleles at each of six loci, as in "E/e B/b D/D ky/ky at/at M/m". The alleles
 // are Em E e, B b, D d, KB kbr ky, Ay aw at a, M m. Write one that you don't know as an either-or,
 // as in B/B|b.
 data Options {
-  mother: Text,  // her genotype, in quotes
-  father: Text,  // his genotype, in quotes
+  mother: Text,    // her genotype, in quotes
+  father: Text,    // his genotype, in quotes
+  out: cli.File?,  // where to save the SVG picture (litter.svg if not given)
 }
 
-Options is cli.Cli { mother as "MOTHER", father as "FATHER" }
+Options is cli.Cli {
+  mother as "MOTHER", father as "FATHER", out as "-o --out FILE"
+}
 
 // Returns none after printing what's wrong.
 fn read_parent(whose: Str, typed: Str) -> Parent? {
@@ -36,5 +41,12 @@ fn main() -> u8 {
     return io.report(1, "coats: the list is incomplete: {e}")
   }
 
-  0
+  captions = ["Mother: {notation.written(mother)}", "Father: {notation.written(father)}"] + notes
+  path: Path = if options.out is some(file) { file.path() } else { "litter.svg" }
+  picture = sheet.svg(outcomes, captions)
+  io.save_or_print(path, add => add(picture)) catch e {
+    return io.report(1, "coats: the picture wasn't saved: {e}")
+  }
+
+  io.report(0, "Saved the picture as {path}")
 }

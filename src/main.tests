@@ -1,5 +1,5 @@
 // These tests run the real main on a simulated machine.
-import server/scenarios { CommandResult, run_command }
+import server/scenarios { CommandResult, read_file, run_command, write_file }
 
 fn with_tool(scene: fn()) { scenarios.run(main, autostart: false, scene) }
 
@@ -71,5 +71,44 @@ test "it takes two parents" with scenarios {
     expect run_command(black).exit_code == 2
     expect run_command("{black} {black} {black}").exit_code == 2
     expect run_command("--help").stdout.contains("either-or")
+  })
+}
+
+test "saves one picture, with the parents and a swatch for each outcome" with scenarios {
+  with_tool(() => {
+    expect run_command("{black} 'mm Ee Bb Dd KBKB aa'") == CommandResult {
+      stdout: "1/1  100.0%  black\n",
+      stderr: "Saved the picture as litter.svg\n",
+    }
+
+    picture = read_file("litter.svg") else panic("it wasn't saved")
+    expect picture.contains("Father: E/e B/b D/d KB/KB a/a m/m")
+    expect picture.count("class='outcome'") == 1
+  })
+}
+
+test "--out names the picture" with scenarios {
+  with_tool(() => {
+    expect run_command("{black} {black} --out rex.svg").exit_code == 0
+    expect read_file("rex.svg") is not none
+    expect read_file("litter.svg") is none
+  })
+}
+
+test "a picture that can't be saved is reported, after the list" with scenarios {
+  with_tool(() => {
+    expect run_command("{black} {black} -o nowhere/rex.svg") == CommandResult {
+      exit_code: 1,
+      stdout: "1/1  100.0%  black\n",
+      stderr: "coats: the picture wasn't saved: \"nowhere/rex.svg\": no such file or folder\n",
+    }
+  })
+}
+
+test "a rejected genotype leaves the last picture alone" with scenarios {
+  with_tool(() => {
+    write_file("litter.svg", "earlier")
+    expect run_command("{black} E/x").exit_code == 2
+    expect read_file("litter.svg") == "earlier"
   })
 }

@@ -99,6 +99,13 @@ fn read_allele(edit scanner: Scanner, locus: Locus?) -> Allele {
 
 fn allele_for(symbol: Str) -> Allele? { Allele.all.first_where(allele => allele.symbol == symbol) }
 
+// The way back from `parse`, with slashes and in the usual order.
+pub fn written(parent: Parent) -> Text {
+  parent.map(gene => "{written_choice(gene.first)}/{written_choice(gene.second)}").join(" ")
+}
+
+fn written_choice(choice: Choice) -> Text { choice.map(allele => allele.symbol).join("|") }
+
 pub fn Problem.message(self) -> Text {
   match self {
     :expected_allele => "expected an allele"

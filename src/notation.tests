@@ -1,11 +1,5 @@
 const plain = "E/e B/b D/d KB/ky Ay/at M/m"
 
-fn written(parent: Parent) -> Text {
-  parent.map(gene => "{written_choice(gene.first)}/{written_choice(gene.second)}").join(" ")
-}
-
-fn written_choice(choice: Choice) -> Text { choice.map(allele => allele.symbol).join("|") }
-
 fn rejection(text: Str) -> Text {
   _ = parse(text) catch e { return "{e.position}: {e.problem.message()}" }
   "accepted"

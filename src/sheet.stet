@@ -1,0 +1,93 @@
+// Lays out a litter's labeled swatches as one SVG picture.
+import markup
+import ./chance
+import ./coat
+import ./litter { Outcome }
+import ./palette
+import ./portrait
+
+const margin = 24
+const gap = 16
+const card_width = 232
+const card_height = 324
+const line_height = 18
+
+// As many characters of a name as fit across a card.
+const name_width = 26
+
+// `captions` are lines of text for the top of the picture.
+pub fn svg(outcomes: [Outcome], captions: [Text]) -> Text {
+  columns = column_count(outcomes.size)
+  top = margin + 40 + captions.size * line_height
+  width = 2 * margin + columns * (card_width + gap) - gap
+  height = top + outcomes.size.ceil_div(columns) * (card_height + gap) - gap + margin
+
+  var parts = List<Html>()
+  for at, caption in captions {
+    y = margin + 44 + at * line_height
+    parts.push("<text x='{margin}' y='{y}' font-size='13'>{caption}</text>\n")
+  }
+
+  for at, outcome in outcomes {
+    x = margin + at % columns * (card_width + gap)
+    y = top + at / columns * (card_height + gap)
+    parts.push("<g class='outcome' transform='translate({x} {y})'>\n{card(outcome)}\n</g>\n")
+  }
+
+  picture: Html = """
+    <svg xmlns="http://www.w3.org/2000/svg" width="{width}" height="{height}" viewBox="0 0 {width} {height}" font-family="sans-serif">
+    <title>Possible coats</title>
+    <defs>
+    {portrait.definitions()}
+    </defs>
+    <rect width="{width}" height="{height}" fill="#f4f1ea"/>
+    <text x="{margin}" y="{margin + 20}" font-size="22" font-weight="bold">Possible coats, and each puppy's chance</text>
+    {parts}</svg>
+
+    """
+  picture.xml()
+}
+
+// Keeps the sheet roughly square, and wide enough for the longest genotype in a caption.
+fn column_count(cards: Int) -> Int {
+  if cards <= 3 { 3 } else { max(4, cards.isqrt()) }
+}
+
+fn card(outcome: Outcome) -> Html {
+  center = card_width / 2
+  var labels = List<Html>()
+  for at, line in wrap(outcome.coat.name()) {
+    labels.push("<text x='{center}' y='{255 + at * line_height}' font-size='14'>{line}</text>")
+  }
+
+  if outcome.coat.needs_warning() {
+    labels.push("""
+      <rect y="{card_height - 26}" width="{card_width}" height="26" rx="4" fill="#b3261e"/>
+      <text x="{center}" y="{card_height - 9}" font-size="11.5" fill="#fff">{coat.warning}</text>
+      """)
+  }
+
+  odds = "{chance.fraction_text(outcome.chance)} ({chance.percent_text(outcome.chance)})"
+  """
+    <rect width="{card_width}" height="{card_height}" rx="6" fill="#fff" stroke="#d8d2c4"/>
+    <rect x="8" y="8" width="{card_width - 16}" height="{portrait.size + 4}" rx="4" fill="#c9ddd3"/>
+    <g transform="translate({center - portrait.size / 2} 12)">
+    {portrait.paint(palette.of(outcome.coat))}
+    </g>
+    <g text-anchor="middle">
+    <text x="{center}" y="236" font-size="15" font-weight="bold">{odds}</text>
+    {labels}
+    </g>
+    """
+}
+
+fn wrap(name: Str) -> List<Text> {
+  var lines = List<Text>(), line = ""
+  for word in name.words() {
+    if line.size + 1 + word.size > name_width { lines.push(replace(edit line, "")) }
+    if not line.is_empty() { line.push(' ') }
+    line.add(word)
+  }
+
+  lines + [line]
+}

@@ -1,0 +1,38 @@
+import ./samples
+
+// Returns the source of each coat's card.
+fn cards(coats: [coat.Coat]) -> List<Text> {
+  picture = svg(coats.map(coat => Outcome { coat, chance: chance.certain / 16 }), [])
+  picture.split_text("class='outcome'")[1..].map(card => "{card}")
+}
+
+test "each card has its coat's name and chance, and a warning just if it's a double merle" {
+  coats = samples.all_coats()
+  all = cards(coats)
+  expect all.size == coats.size
+  for at, card in all {
+    expect card.contains(">1/16 (6.3%)<")
+    expect wrap(coats[at].name()).all(line => card.contains(">{line}<"))
+    expect card.contains("Health warning") == (coats[at].merle is :double)
+  }
+}
+
+test "each card is painted with its coat's fur, nose and markings" {
+  coats = samples.all_coats()
+  for at, card in cards(coats) {
+    colors = palette.of(coats[at])
+    expect card.contains("\"#dog\" fill=\"{palette.hex(colors.fur)}\"")
+    expect card.contains("\"#nose\" fill=\"{palette.hex(colors.nose)}\"")
+    expect card.contains("#points") == (colors.points is not none)
+    expect card.contains("#mask") == coats[at].name().contains("mask")
+    expect card.contains("#stripes") == coats[at].name().contains("brindle")
+  }
+}
+
+test "every name fits on a card's three lines" {
+  for coat in samples.all_coats() {
+    lines = wrap(coat.name())
+    expect lines.join(" ") == coat.name()
+    expect lines.size <= 3 and lines.all(line => line.size <= name_width)
+  }
+}
