@@ -9,11 +9,13 @@ pub data Palette {
   eyes: Rgb,
   dark_tips: Rgb? = none,  // on the crown, ears and shoulders of a sable
   stripes: Rgb? = none,
-  patches: Rgb? = none,
+  patches: Patches? = none,
   points: Rgb? = none,
   point_stripes: Rgb? = none,
   mask: Rgb? = none,
 }
+
+pub data Patches { color: Rgb, is_sparse: Bool }
 
 pub fn of(coat: Coat) -> Palette {
   // Patches are painted on every merle that isn't recessive red, and on nothing else.
@@ -86,7 +88,7 @@ fn Palette.add_markings(edit self, markings: Markings, shades: Shades) {
 
 // Merle fades the fur, and leaves patches at full strength. Two copies fade it almost to white.
 fn Palette.add_merle(edit self, merle: Merle, shades: Shades) {
-  @patches = shades.dark.mix(@fur, 0.12)
+  @patches = Patches { color: shades.dark.mix(@fur, 0.12), is_sparse: merle is :double }
   @eyes = ice_blue
   @fur = @fur.mix(milk, if merle is :double { 0.93 } else { 0.36 })
   if merle is :double {

@@ -31,6 +31,6 @@ test "a coat has the markings that its name speaks of, and no others" {
 test "patches stand out from the fur around them" {
   for coat in samples.all_coats() {
     palette = of(coat)
-    if palette.patches is some(patches) { expect palette.fur.g > 1.5 * patches.g }
+    if palette.patches is some(patches) { expect palette.fur.g > 1.5 * patches.color.g }
   }
 }

@@ -1,8 +1,8 @@
 // Paints a dog's head and chest as SVG, in a square from (0, 0) to (200, 200).
 import markup
-import shading { Rgb, Vec2, abs, noise, random, sin, vec2 }
+import shading { Rgb, Vec2, abs, direction, noise, random, sin, vec2 }
 import ./outline
-import ./palette { Palette, hex }
+import ./palette { Palette, Patches, hex }
 
 pub const size = 200
 
@@ -25,13 +25,17 @@ pub fn definitions() -> Html {
     """
 }
 
-pub fn paint(palette: Palette) -> Html {
+// The seed decides where any merle patches fall.
+pub fn paint(palette: Palette, seed: u32) -> Html {
+  claim if palette.patches is none { patches_layer never called }
+
   var layers = List<Html>()
   if palette.dark_tips is some(color) {
     layers.push("<use href='#dark-tips' fill='{hex(color)}' filter='url(#soft)' opacity='.8'/>")
   }
 
   if palette.stripes is some(color) { layers.push(stripes_layer(color)) }
+  if palette.patches is some(patches) { layers.push(patches_layer(patches, seed)) }
   if palette.points is some(color) { layers.push("<use href='#points' fill='{hex(color)}'/>") }
   if palette.point_stripes is some(color) {
     layers.push("<g clip-path='url(#on-points)'>{stripes_layer(color)}</g>")
@@ -50,6 +54,14 @@ pub fn paint(palette: Palette) -> Html {
 }
 
 fn stripes_layer(color: Rgb) -> Html { "<use href='#stripes' fill='{hex(color)}' opacity='.8'/>" }
+
+// Patches at full strength, over half-faded ones that fall elsewhere.
+fn patches_layer(patches: Patches, seed: u32) -> Html {
+  color = hex(patches.color)
+  faint = shape(at => patch(at, 2 * Int(seed), patches.is_sparse))
+  strong = shape(at => patch(at, 2 * Int(seed) + 1, patches.is_sparse))
+  "<g class='merle' fill='{color}'><path d='{faint}' opacity='.3'/><path d='{strong}'/></g>"
+}
 
 // Each marking is a field that's positive where the marking is.
 fn shape(field: fn(Vec2) -> F32) -> Text {
@@ -80,6 +92,14 @@ fn mask(at: Vec2) -> F32 {
 fn stripes(at: Vec2) -> F32 {
   wave = sin((at.y + abs(at.x - middle) * 0.9) * 0.62 + noise(at / 15) * 7)
   wave + (noise(at / 6) - 0.5) * 1.8 + tufts(at) - 0.15
+}
+
+// Broad noise places the patches, and finer noise tears their edges.
+fn patch(at: Vec2, seed: Int, is_sparse: Bool) -> F32 {
+  spot = at + vec2(random(2 * seed), random(2 * seed + 1)) * 2000
+  turned = spot.rotate(direction(0.6))  // Hides the noise's square grid.
+  level = noise(turned / 21) * 0.5 + noise(spot / 9) * 0.28 + noise(turned / 3.5) * 0.22
+  level - if is_sparse { 0.67 } else { 0.55 }
 }
 
 const middle: F32 = 100

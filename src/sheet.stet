@@ -1,4 +1,5 @@
 // Lays out a litter's labeled swatches as one SVG picture.
+import crc
 import markup
 import ./chance
 import ./coat
@@ -67,12 +68,13 @@ fn card(outcome: Outcome) -> Html {
       """)
   }
 
+  seed = crc.crc32(0, outcome.coat.name())  // So a coat looks the same in every litter.
   odds = "{chance.fraction_text(outcome.chance)} ({chance.percent_text(outcome.chance)})"
   """
     <rect width="{card_width}" height="{card_height}" rx="6" fill="#fff" stroke="#d8d2c4"/>
     <rect x="8" y="8" width="{card_width - 16}" height="{portrait.size + 4}" rx="4" fill="#c9ddd3"/>
     <g transform="translate({center - portrait.size / 2} 12)">
-    {portrait.paint(palette.of(outcome.coat))}
+    {portrait.paint(palette.of(outcome.coat), seed)}
     </g>
     <g text-anchor="middle">
     <text x="{center}" y="236" font-size="15" font-weight="bold">{odds}</text>

@@ -29,6 +29,17 @@ test "each card is painted with its coat's fur, nose and markings" {
   }
 }
 
+test "patches are drawn on merles that aren't red, and on no other card" {
+  coats = samples.all_coats()
+  for at, card in cards(coats) {
+    is_merle = coats[at].merle is not :absent and coats[at].pattern is not :red
+    expect card.contains("class='merle'") == is_merle
+
+    // Each closed outline has a Z, so there are many separate patches.
+    expect if is_merle { card.count("Z") > 20 } else { not card.contains("<path") }
+  }
+}
+
 test "every name fits on a card's three lines" {
   for coat in samples.all_coats() {
     lines = wrap(coat.name())

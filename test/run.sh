@@ -7,11 +7,21 @@ unknown='Em|E|e/Em|E|e B|b/B|b D|d/D|d KB|kbr|ky/KB|kbr|ky Ay|aw|at|a/Ay|aw|at|a
 "$PROGRAM" "$unknown" "$unknown" > list
 python3 - <<'PYTHON'
 from fractions import Fraction
+from xml.etree import ElementTree
 
 rows = open("list").read().split("\n\n")[0].splitlines()
 assert len(rows) == 168
 assert sum(Fraction(row.split()[0]) for row in rows) == 1
 assert sum(Fraction(row.split()[0]) for row in rows if "Health warning" in row) == Fraction(1, 4)
+
+# The picture is well-formed, and its cards say what the list says, in the same order.
+cards = ElementTree.parse("litter.svg").findall("*[@class='outcome']")
+assert len(cards) == len(rows)
+for card, row in zip(cards, rows):
+    label = " ".join(card.itertext()).replace("(", "").replace(")", "")
+    assert label.split() == row.translate(str.maketrans("", "", "()[]")).split(), row
+    has_patches = card.find(".//*[@class='merle']") is not None
+    assert has_patches == ("merle" in row and "hidden" not in row), row
 PYTHON
 
 code=0
