@@ -1,6 +1,6 @@
 // The colors that a coat is painted with.
 import shading { Rgb, srgb }
-import ./coat { Coat, Markings, Merle, Pigment }
+import ./coat { Coat, Markings, Pigment }
 
 // A marking that's none isn't painted.
 pub data Palette {
@@ -38,22 +38,29 @@ pub fn of(coat: Coat) -> Palette {
     :red => palette.fur = shades.red
   }
 
-  if coat.has_patches() { palette.add_merle(coat.merle, shades) }
+  if coat.has_patches() { palette.add_merle(coat, shades) }
   palette
 }
 
-data Shades { dark: Rgb, red: Rgb, nose: Rgb, eyes: Rgb }
+// `marbled` is what merle fades the dark fur to.
+data Shades { dark: Rgb, marbled: Rgb, red: Rgb, nose: Rgb, eyes: Rgb }
 
 // Brown warms a dog's colors, and dilute washes them out.
 table shades_of(pigment: Pigment) -> Shades {
-  :black => shades(0x29262a, 0xb4571f, 0x0e0d0f, 0x5e3517)
-  :liver => shades(0x63371f, 0xcf7430, 0x7a4435, 0xb07a28)
-  :blue  => shades(0x646c79, 0xd29c6c, 0x454d5c, 0x9a7c42)
-  :lilac => shades(0x9c8783, 0xe6b98f, 0x8f6c72, 0xbfa65e)
+  :black => shades(0x29262a, 0xa0a7b4, 0xb4571f, 0x0e0d0f, 0x5e3517)
+  :liver => shades(0x63371f, 0xcfab94, 0xcf7430, 0x7a4435, 0xb07a28)
+  :blue  => shades(0x646c79, 0xbfc4cd, 0xd29c6c, 0x454d5c, 0x9a7c42)
+  :lilac => shades(0x9c8783, 0xdfd2cd, 0xe6b98f, 0x8f6c72, 0xbfa65e)
 }
 
-fn shades(dark: u32, red: u32, nose: u32, eyes: u32) -> Shades {
-  Shades { dark: srgb(dark), red: srgb(red), nose: srgb(nose), eyes: srgb(eyes) }
+fn shades(dark: u32, marbled: u32, red: u32, nose: u32, eyes: u32) -> Shades {
+  Shades {
+    dark: srgb(dark),
+    marbled: srgb(marbled),
+    red: srgb(red),
+    nose: srgb(nose),
+    eyes: srgb(eyes),
+  }
 }
 
 const straw = srgb(0xe9c288)
@@ -87,14 +94,17 @@ fn Palette.add_markings(edit self, markings: Markings, shades: Shades) {
 }
 
 // Merle fades the fur, and leaves patches at full strength. Two copies fade it almost to white.
-fn Palette.add_merle(edit self, merle: Merle, shades: Shades) {
-  @patches = Patches { color: shades.dark.mix(@fur, 0.12), is_sparse: merle is :double }
+fn Palette.add_merle(edit self, coat: Coat, shades: Shades) {
+  @patches = Patches { color: shades.dark.mix(@fur, 0.12), is_sparse: coat.merle is :double }
   @eyes = ice_blue
-  @fur = @fur.mix(milk, if merle is :double { 0.93 } else { 0.36 })
-  if merle is :double {
+  if coat.merle is :single {
+    // One copy hardly touches a sable's tan.
+    is_sable = coat.pattern is :agouti(markings) and markings.agouti is :sable | :wolf_sable
+    @fur = if is_sable { @fur.mix(straw, 0.3) } else { @fur.mix(shades.marbled, 0.9) }
+  } else {
+    @fur = @fur.mix(milk, 0.93)
     @dark_tips = @dark_tips.map(faded)
     @stripes = @stripes.map(faded)
-    @points = @points.map(faded)
     @point_stripes = @point_stripes.map(faded)
     @mask = @mask.map(faded)
   }

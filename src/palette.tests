@@ -1,3 +1,4 @@
+import ./coat { Merle }
 import ./samples
 
 expect hex(srgb(0x0a57ff)) == "#0a57ff"
