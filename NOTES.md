@@ -18,3 +18,20 @@
 4. Merle patches appear only on a puppy that carries merle.
 5. Every double merle has a health warning, in the list and in the picture.
 6. A genotype that I mistype is rejected with the position of my mistake, and is never guessed at.
+
+## Other rules that a user would notice
+- Puppies with the same coat and the same number of merle alleles are one outcome, whatever else
+  they carry. Outcomes are listed likeliest first, and ties by name.
+- "Blue merle" is a black dog with merle, as breeders use it, so a dilute one is a "slate merle".
+  "Red" always means recessive red, and never liver.
+- Brindle and a mask are only named and painted where there's tan fur for them to show on.
+- A percentage is rounded to a tenth, and one below that is shown as "<0.1%".
+- Loci may be separated by commas as well as spaces. An either-or may have more than two
+  alternatives, but can't repeat one.
+- A position counts characters from 1 within that parent's genotype. A missing locus is reported
+  just past the end, and a bad pair with no slash, such as `Bx`, at its start.
+- The first mistake in each parent is reported, with exit code 2, and nothing is listed or saved.
+- The picture replaces any file of its name. If it can't be saved, the list is still printed, and
+  the exit code is 1.
+- A portrait is an illustration: every patched merle has blue eyes, and a coat always gets the same
+  patches.
