@@ -37,7 +37,7 @@ alternatives: `B/B|b` is one `B`, and one that's either `B` or `b`. Anything els
 position.
 
 ## What's proved, and what's tested
-Proved:
+Proved, for any run that finishes:
 - The chances of any two parents' outcomes add up to exactly one, and reducing a chance to a
   fraction rounds nothing.
 - Parents with no merle allele, even in an either-or, have no merle outcome.

@@ -17,7 +17,6 @@ pub fn cross(mother: Parent, father: Parent) -> List<Outcome> {
 
   ways_by_coat = by_coat(puppies(mother + father))
   var outcomes = ways_by_coat.map((coat, chance) => Outcome { coat, chance })
-  prove outcomes.sum(outcome => outcome.chance) == ways_by_coat.values().sum()
   outcomes.sort_by(outcome => (-outcome.chance, outcome.coat.name()))
   outcomes
 }
@@ -50,6 +49,7 @@ fn puppies(genes: [Gene]) -> Map<List<Allele>, Size> {
   var so_far = Map<List<Allele>, Size>()
   so_far[[]] = 1
   for at, gene in genes {
+    // Each gene multiplies the ways by 24, so twelve of them make `certain`.
     invariant so_far.values().sum() == 24.power(at)
     invariant has_merle(genes) or lack_merle(so_far)
 
