@@ -35,3 +35,99 @@ test "patches stand out from the fur around them" {
     if palette.patches is some(patches) { expect palette.fur.g > 1.5 * patches.color.g }
   }
 }
+
+// A color as a screen shows it, from 0 to 255.
+fn channels(color: Rgb) -> (Int, Int, Int) {
+  [red, green, blue, _] = color.opaque().to_packed().le_bytes()
+  (Int(red), Int(green), Int(blue))
+}
+
+fn brightness(color: Rgb) -> Int {
+  (red, green, blue) = channels(color)
+  (red + green + blue) / 3
+}
+
+// What a person would call a color. It doesn't look at the table of shades.
+fn color_word(color: Rgb) -> Str {
+  (red, green, blue) = channels(color)
+  if max(red, max(green, blue)) < 56 { return "black" }
+  if blue > green > red and blue - red < 40 { return "blue gray" }
+  if red > max(green, blue) and red - min(green, blue) < 40 { return "warm gray" }
+  if red > green > blue {
+    if red < 140 { "brown" } else { "tan" }
+  } else {
+    "no dog's color"
+  }
+}
+
+table color_word_of(pigment: Pigment) -> Str {
+  :black => "black"
+  :liver => "brown"
+  :blue  => "blue gray"
+  :lilac => "warm gray"
+}
+
+fn plain(pigment: Pigment, pattern: coat.Pattern) -> Palette {
+  of(Coat { pigment, pattern, merle: :absent })
+}
+
+test "black is painted black, liver brown, blue a blue gray, and lilac a warm gray" {
+  for coat in samples.all_coats() {
+    palette = of(coat)
+    expected = color_word_of(coat.pigment)
+    expect color_word(palette.nose) == expected
+    if coat.merle is :absent and coat.pattern is :solid {
+      expect color_word(palette.fur) == expected
+    }
+
+    if coat.merle is :absent and palette.points is not none and palette.dark_tips is none {
+      expect color_word(palette.fur) == expected
+    }
+
+    if coat.pattern is :solid and palette.patches is some(patches) {
+      expect color_word(patches.color) == expected
+    }
+
+    for marking in [palette.stripes, palette.point_stripes, palette.mask] {
+      if coat.merle is not :double and marking is some(color) {
+        expect color_word(color) == expected
+      }
+    }
+  }
+}
+
+test "dilute lightens the fur and the nose, even of a recessive red" {
+  (full, dilute) = each((Pigment.black, Pigment.blue), (Pigment.liver, Pigment.lilac))
+  pattern = each(coat.Pattern.solid, coat.Pattern.red)
+  expect brightness(plain(dilute, pattern).fur) > brightness(plain(full, pattern).fur) + 30
+  expect brightness(plain(dilute, pattern).nose) > brightness(plain(full, pattern).nose) + 30
+}
+
+test "tan points and a sable's fur are tan, and stand out from the dark fur" {
+  pigment = each(Pigment.all)
+  markings = Markings { agouti: :tan_points, has_brindle: false, has_mask: false }
+  pointed = plain(pigment, :agouti(markings))
+  points = pointed.points else panic("it has no points")
+  expect color_word(points) == "tan" and brightness(points) > brightness(pointed.fur) + 30
+
+  sable = plain(pigment, :agouti(Markings { ..markings, agouti: :sable }))
+  tips = sable.dark_tips else panic("it has no dark tips")
+  expect color_word(sable.fur) == "tan" and brightness(sable.fur) > brightness(tips) + 30
+}
+
+test "a merle's fur is a paler shade of its own pigment, and a double merle's is almost white" {
+  pigment = each(Pigment.all)
+  single = of(Coat { pigment, pattern: :solid, merle: :single })
+  (red, _, blue) = channels(single.fur)
+  expect (red > blue) == (pigment is :liver | :lilac)
+  expect brightness(plain(pigment, :solid).fur) + 50 < brightness(single.fur) < 220
+  expect brightness(of(Coat { pigment, pattern: :solid, merle: :double }).fur) > 230
+}
+
+test "just the merles with patches have blue eyes, and a double merle's patches are sparse" {
+  for coat in samples.all_coats() {
+    palette = of(coat)
+    expect (palette.eyes.b > palette.eyes.r) == (palette.patches is not none)
+    if palette.patches is some(patches) { expect patches.is_sparse == (coat.merle is :double) }
+  }
+}
