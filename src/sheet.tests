@@ -47,3 +47,17 @@ test "every name fits on a card's three lines" {
     expect lines.size <= 3 and lines.all(line => line.size <= name_width)
   }
 }
+
+// Returns the text between each `before` and the next `after`.
+fn between(text: Str, before: Str, after: Str) -> List<Text> {
+  text.split_text(before)[1..].map(piece => "{piece.cut_text(after).0}")
+}
+
+test "each shape that the picture refers to is defined once, and each that's defined is used" {
+  outcomes = samples.all_coats().map(coat => Outcome { coat, chance: 1 })
+  picture = svg(outcomes, []).replace("'", "\"")
+  defined = between(picture, " id=\"", "\"")
+  used = between(picture, "href=\"#", "\"") + between(picture, "url(#", ")")
+  expect Set.of(used) == Set.of(defined)
+  expect Set.of(defined).size == defined.size
+}
