@@ -3,35 +3,27 @@ import crc
 import markup
 import ./chance
 import ./coat
+import ./layout { Layout, caption_baseline, card_height, card_width, line_height, margin }
 import ./litter { Outcome }
 import ./palette
 import ./portrait
-
-const margin = 24
-const gap = 16
-const card_width = 232
-const card_height = 324
-const line_height = 18
 
 // As many characters of a name as fit across a card.
 const name_width = 26
 
 // `captions` are lines of text for the top of the picture.
 pub fn svg(outcomes: [Outcome], captions: [Text]) -> Text {
-  columns = column_count(outcomes.size)
-  top = margin + 40 + captions.size * line_height
-  width = 2 * margin + columns * (card_width + gap) - gap
-  height = top + outcomes.size.ceil_div(columns) * (card_height + gap) - gap + margin
+  sheet = Layout(outcomes.size, captions.size)
+  (width, height) = (sheet.width(), sheet.height())
 
   var parts = List<Html>()
   for at, caption in captions {
-    y = margin + 44 + at * line_height
+    y = caption_baseline(at)
     parts.push("<text x='{margin}' y='{y}' font-size='13'>{caption}</text>\n")
   }
 
   for at, outcome in outcomes {
-    x = margin + at % columns * (card_width + gap)
-    y = top + at / columns * (card_height + gap)
+    layout.Corner { x, y } = sheet.corner(at)
     parts.push("<g class='outcome' transform='translate({x} {y})'>\n{card(outcome)}\n</g>\n")
   }
 
@@ -47,11 +39,6 @@ pub fn svg(outcomes: [Outcome], captions: [Text]) -> Text {
 
     """
   picture.xml()
-}
-
-// Keeps the sheet roughly square, and wide enough for the longest genotype in a caption.
-fn column_count(cards: Int) -> Int {
-  if cards <= 3 { 3 } else { max(4, cards.isqrt()) }
 }
 
 fn card(outcome: Outcome) -> Html {

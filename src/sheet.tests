@@ -61,3 +61,35 @@ test "each shape that the picture refers to is defined once, and each that's def
   expect Set.of(used) == Set.of(defined)
   expect Set.of(defined).size == defined.size
 }
+
+// Returns the number in the first attribute of that name.
+fn number(source: Str, attribute: Str) -> Int {
+  between(source, " {attribute}=\"", "\"")[0].to_int() else panic("it isn't a number")
+}
+
+data Area { left: Int, top: Int, right: Int, bottom: Int }
+
+// Where a card is drawn, going by nothing but its source.
+fn area_of(card: Str) -> Area {
+  place = between(card, "translate(", ")")[0]
+  [left, top] = place.words().filter_map(word => word.to_int()) else panic("it has no place")
+  Area { left, top, right: left + number(card, "width"), bottom: top + number(card, "height") }
+}
+
+test "the cards are on the sheet and below the captions, and none covers another" {
+  count = each(1, 3, 4, 5, 26, 168)
+  black = coat.Coat { pigment: :black, pattern: :solid, merle: :absent }
+  outcomes = List.filled(count, Outcome { coat: black, chance: 1 })
+  picture = svg(outcomes, ["first", "second", "last"]).replace("'", "\"")
+  last_caption =
+    picture.lines().first_where(line => line.contains(">last<")) else panic("it's lost")
+  areas = picture.split_text("class=\"outcome\"")[1..].map(area_of)
+  expect areas.size == count
+  (width, height) = (number(picture, "width"), number(picture, "height"))
+  expect picture.contains("viewBox=\"0 0 {width} {height}\"")
+  for at, area in areas {
+    expect 0 <= area.left and area.right <= width
+    expect number(last_caption, "y") < area.top and area.bottom <= height
+    expect areas[..at].all(earlier => earlier.right <= area.left or earlier.bottom <= area.top)
+  }
+}
