@@ -21,6 +21,8 @@ pub type Merle = absent | single | double
 
 // `alleles` has the puppy's two alleles at each locus, in any order.
 pub fn of(alleles: [Allele]) -> Coat {
+  claim result == by_dominance(alleles)
+
   // Two copies of e make a red coat, whatever the other loci say, and nothing else does.
   claim (result.pattern is :red) == (copies(alleles, :red) >= 2)
 
@@ -39,8 +41,42 @@ pub fn of(alleles: [Allele]) -> Coat {
   }
 }
 
-spec fn copies(alleles: [Allele], wanted: Allele) -> Int {
+pub spec fn copies(alleles: [Allele], wanted: Allele) -> Int {
   alleles.count(allele => allele == wanted)
+}
+
+// The rules of dominance, for claims. It shares no code with `of`, which it checks.
+pub spec fn by_dominance(alleles: [Allele]) -> Coat {
+  is_dilute = copies(alleles, :dilute) >= 2
+  pigment: Pigment = if copies(alleles, :brown) >= 2 {
+    if is_dilute { :lilac } else { :liver }
+  } else {
+    if is_dilute { :blue } else { :black }
+  }
+
+  has_brindle = copies(alleles, :brindle) > 0
+  has_mask = copies(alleles, :mask) > 0
+  pattern: Pattern = if copies(alleles, :red) >= 2 {
+    :red
+  } else if copies(alleles, :dominant_black) > 0 {
+    :solid
+  } else if copies(alleles, :sable) > 0 {
+    :agouti(Markings { agouti: :sable, has_brindle, has_mask })
+  } else if copies(alleles, :wolf_sable) > 0 {
+    :agouti(Markings { agouti: :wolf_sable, has_brindle, has_mask })
+  } else if copies(alleles, :tan_points) > 0 {
+    :agouti(Markings { agouti: :tan_points, has_brindle, has_mask })
+  } else {
+    :solid
+  }
+
+  merle: Merle = match copies(alleles, :merle) {
+    0 => :absent
+    1 => :single
+    else => :double
+  }
+
+  Coat { pigment, pattern, merle }
 }
 
 fn has_two(alleles: [Allele], wanted: Allele) -> Bool {
