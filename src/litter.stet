@@ -2,13 +2,34 @@
 import ./chance { Chance, certain }
 import ./coat { Coat }
 import ./genes { Allele, Choice, Gene, Parent }
+import ./mendel
 
 pub data Outcome { coat: Coat, chance: Chance }
+
+// Each list of alleles that a puppy may have, and the number of ways to get it.
+type Puppies = Map<List<Allele>, Size>
 
 // Returns each coat that a puppy may have, the likeliest first.
 pub fn cross(mother: Parent, father: Parent) -> List<Outcome> {
   // The chances add up to one.
   claim result.sum(outcome => outcome.chance) == certain
+
+  // Each chance is the one that Mendel's laws give, and none is zero.
+  claim every outcome in result {
+    outcome.chance == mendel.ways([], mother + father, outcome.coat) and outcome.chance > 0
+  }
+
+  // No coat that a puppy may have is left out, and none is listed twice.
+  claim every possible: Coat {
+    if mendel.ways([], mother + father, possible) != 0 { result.any(it => it.coat == possible) }
+  }
+
+  claim every i in 0..result.size {
+    every j in 0..i { result[i].coat != result[j].coat }
+  }
+
+  // The likeliest come first.
+  claim every i in 1..result.size { result[i - 1].chance >= result[i].chance }
 
   // Nobody is told to expect merle from parents who don't have it.
   claim if not has_merle(mother + father) {
@@ -25,48 +46,92 @@ spec fn has_merle(genes: [Gene]) -> Bool {
   any gene in genes { gene.first.has(:merle) or gene.second.has(:merle) }
 }
 
-spec fn lack_merle(puppies: Map<List<Allele>, Size>) -> Bool {
+spec fn lack_merle(puppies: Puppies) -> Bool {
   every alleles, _ in puppies { not alleles.has(:merle) }
 }
 
-fn by_coat(ways_by_alleles: Map<List<Allele>, Size>) -> Map<Coat, Size> {
+// In how many ways these puppies come to have a coat, once they've inherited from `later` too.
+spec fn ways_to(wanted: Coat, puppies: [MapEntry<List<Allele>, Size>], later: [Gene]) -> Int {
+  puppies.sum(entry => entry.value * mendel.ways(entry.key, later, wanted))
+}
+
+spec fn are_possible<K: Key>(ways_by_key: Map<K, Size>) -> Bool {
+  every _, ways in ways_by_key { ways > 0 }
+}
+
+fn by_coat(ways_by_alleles: Puppies) -> Map<Coat, Size> {
   claim result.values().sum() == ways_by_alleles.values().sum()
+  claim every wanted: Coat {
+    (result.get(wanted) else 0) == ways_to(wanted, ways_by_alleles.entry_list(), [])
+  }
+
+  claim if are_possible(ways_by_alleles) { are_possible(result) }
   claim if lack_merle(ways_by_alleles) {
     every coat, _ in result { coat.merle is :absent }
   }
 
   var ways_by_coat = Map<Coat, Size>()
-  for alleles, ways in ways_by_alleles { ways_by_coat.get_or_insert(coat.of(alleles), 0) += ways }
+  for alleles, ways in ways_by_alleles {
+    invariant every wanted: Coat {
+      (ways_by_coat.get(wanted) else 0) + ways_to(wanted, _rest.entry_list(), [])
+        == ways_to(wanted, ways_by_alleles.entry_list(), [])
+    }
+
+    ways_by_coat.get_or_insert(coat.of(alleles), 0) += ways
+  }
+
   ways_by_coat
 }
 
 // Returns each list of alleles that a puppy can get by inheriting one from each gene, and the
 // number of ways to get it.
-fn puppies(genes: [Gene]) -> Map<List<Allele>, Size> {
+fn puppies(genes: [Gene]) -> Puppies {
   claim result.values().sum() == 24.power(genes.size)
+  claim every wanted: Coat {
+    ways_to(wanted, result.entry_list(), []) == mendel.ways([], genes, wanted)
+  }
+
+  claim are_possible(result)
   claim has_merle(genes) or lack_merle(result)
 
-  var so_far = Map<List<Allele>, Size>()
+  var so_far = Puppies()
   so_far[[]] = 1
   for at, gene in genes {
     // Each gene multiplies the ways by 24, so twelve of them make `certain`.
     invariant so_far.values().sum() == 24.power(at)
+    invariant every wanted: Coat {
+      ways_to(wanted, so_far.entry_list(), genes[at..]) == mendel.ways([], genes, wanted)
+    }
+
+    invariant are_possible(so_far)
     invariant has_merle(genes) or lack_merle(so_far)
 
-    so_far = inherit(so_far, gene)
+    so_far = inherit(so_far, gene, proof_only(genes[at + 1..]))
   }
 
   so_far
 }
 
-fn inherit(so_far: Map<List<Allele>, Size>, gene: Gene) -> Map<List<Allele>, Size> {
+fn inherit(so_far: Puppies, gene: Gene, later: ProofOnly<[Gene]>) -> Puppies {
   claim result.values().sum() == 24 * so_far.values().sum()
+  claim every wanted: Coat {
+    ways_to(wanted, result.entry_list(), later)
+      == ways_to(wanted, so_far.entry_list(), [gene] + later)
+  }
+
+  claim if are_possible(so_far) { are_possible(result) }
   claim if lack_merle(so_far) and not has_merle([gene]) { lack_merle(result) }
 
-  var next = Map<List<Allele>, Size>()
+  var next = Puppies()
   for alleles, ways in so_far {
-    add_choice(edit next, alleles, ways, gene.first)
-    add_choice(edit next, alleles, ways, gene.second)
+    invariant every wanted: Coat {
+      ways_to(wanted, next.entry_list(), later)
+          + ways_to(wanted, _rest.entry_list(), [gene] + later)
+        == ways_to(wanted, so_far.entry_list(), [gene] + later)
+    }
+
+    add_choice(edit next, alleles, ways, gene.first, later)
+    add_choice(edit next, alleles, ways, gene.second, later)
   }
 
   next
@@ -74,14 +139,42 @@ fn inherit(so_far: Map<List<Allele>, Size>, gene: Gene) -> Map<List<Allele>, Siz
 
 // Each of a gene's two alleles is passed on in 12 ways, as 12 splits evenly among the one to four
 // alternatives of an either-or.
-fn add_choice(edit next: Map<List<Allele>, Size>, alleles: [Allele], ways: Size, choice: Choice) {
+fn add_choice(
+  edit next: Puppies,
+  alleles: [Allele],
+  ways: Size,
+  choice: Choice,
+  later: ProofOnly<[Gene]>,
+) {
   claim next.values().sum() == (old next).values().sum() + 12 * ways
+  claim every wanted: Coat {
+    ways_to(wanted, next.entry_list(), later)
+      == ways_to(wanted, (old next).entry_list(), later)
+        + ways * mendel.ways_through(alleles, choice, later, wanted)
+  }
+
+  claim if are_possible(old next) and ways > 0 { are_possible(next) }
   claim if lack_merle(old next) and not (alleles + choice).has(:merle) { lack_merle(next) }
 
   share = ways * (12 / choice.size)
   for at, allele in choice {
     invariant next.values().sum() == (old next).values().sum() + at * share
+    invariant every wanted: Coat {
+      ways_to(wanted, next.entry_list(), later)
+        == ways_to(wanted, (old next).entry_list(), later)
+          + share * choice[..at].sum(it => mendel.ways(alleles + [it], later, wanted))
+    }
 
-    next.get_or_insert(alleles + [allele], 0) += share
+    add_puppy(edit next, alleles + [allele], share, later)
   }
+}
+
+fn add_puppy(edit next: Puppies, take alleles: List<Allele>, ways: Size, later: ProofOnly<[Gene]>) {
+  claim every wanted: Coat {
+    ways_to(wanted, next.entry_list(), later)
+      == ways_to(wanted, (old next).entry_list(), later)
+        + ways * mendel.ways(old alleles, later, wanted)
+  }
+
+  next.get_or_insert(alleles, 0) += ways
 }
