@@ -42,6 +42,38 @@ pub fn cross(mother: Parent, father: Parent) -> List<Outcome> {
   outcomes
 }
 
+// Two recessive reds only have red puppies, and every puppy of two double merles has the warning.
+pub proof fn like_breeds_like(mother: Parent, father: Parent) {
+  claim if breeds_true(mother, :red) and breeds_true(father, :red) {
+    every outcome in cross(mother, father) { outcome.coat.pattern is :red }
+  }
+
+  claim if breeds_true(mother, :merle) and breeds_true(father, :merle) {
+    every outcome in cross(mother, father) { outcome.coat.needs_warning() }
+  }
+
+  prove every outcome in cross(mother, father) {
+    not mendel.rules_out([], mother + father, outcome.coat)
+  } by {
+    if mendel.rules_out([], mother + father, outcome.coat) {
+      mendel.no_way_when_ruled_out([], mother + father, outcome.coat)
+    }
+  }
+}
+
+// If both parents may have merle, even as one side of an either-or, some outcome has the warning.
+pub proof fn risk_is_never_hidden(mother: Parent, father: Parent) {
+  require has_merle(mother), has_merle(father)
+  claim if cross(mother, father) returns outcomes { outcomes.any(it => it.coat.needs_warning()) }
+
+  mendel.most_merle_can_be_born([], mother + father)
+  prove coat.by_dominance([] + mendel.most_merle(mother + father)).merle is :double
+}
+
+spec fn breeds_true(parent: Parent, allele: Allele) -> Bool {
+  any gene in parent { mendel.always_passes(gene, allele) }
+}
+
 spec fn has_merle(genes: [Gene]) -> Bool {
   any gene in genes { gene.first.has(:merle) or gene.second.has(:merle) }
 }
