@@ -23,6 +23,25 @@ test "lists each outcome with its chance" with scenarios {
   })
 }
 
+test "the columns line up, and the chance of a double merle is added up" with scenarios {
+  with_tool(() => {
+    expect run_command("'EE Bb DD kyky atat Mm' 'EE B/B|b DD kyky atat Mm'").stdout == """
+      7/16  43.8%  blue merle with tan points
+      7/32  21.9%  black with tan points
+      7/32  21.9%  double blue merle with tan points  [Health warning: may be deaf or blind]
+      1/16   6.3%  liver merle with tan points
+      1/32   3.1%  double liver merle with tan points  [Health warning: may be deaf or blind]
+      1/32   3.1%  liver with tan points
+
+      Each puppy's chance of being a double merle is 1/4.
+      The alternatives of each either-or are counted as equally likely.
+
+      """
+    expect run_command("'EE B/B|b DD KBKB aa mm' 'EE B/B|b DD KBKB aa mm'").stdout
+      .starts_with("15/16  93.8%  black\n 1/16   6.3%  liver\n")
+  })
+}
+
 test "warns of a double merle that red hides, even if the merle is only a guess" with scenarios {
   with_tool(() => {
     expect run_command("'ee BB DD KBKB aa Mm' 'ee BB DD KBKB aa M|m/m'").stdout == """

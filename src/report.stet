@@ -1,6 +1,5 @@
 // The text that a person reads: the list of outcomes, or what's wrong with a genotype.
 import printf
-import unicode
 import ./chance { Chance }
 import ./coat
 import ./genes { Locus, Parent }
@@ -9,35 +8,53 @@ import ./notation { Mistake }
 
 // A line for each outcome, and then any notes.
 pub fn listing(outcomes: [Outcome], notes: [Text]) -> Text {
-  var text = unicode.format_table(outcomes.map(row), [:right, :right, :left])
+  claim result.starts_with(lines(outcomes).join(""))
+
+  var text = lines(outcomes).join("")
   if not notes.is_empty() { text.add("\n{notes.join("\n")}\n") }
   text
 }
 
-fn row(outcome: Outcome) -> List<Text> {
-  var name = outcome.coat.name()
-  if outcome.coat.needs_warning() { name.add("  [{coat.warning}]") }
-  [chance.fraction_text(outcome.chance), chance.percent_text(outcome.chance), name]
+// The fractions and the percentages are aligned on the right.
+fn lines(outcomes: [Outcome]) -> List<Text> {
+  // Each outcome has a line, which ends with its name, and then the warning if it's a double merle.
+  claim result.size == outcomes.size
+  claim every at, outcome in outcomes {
+    if outcome.coat.merle is :double {
+      result[at].ends_with("  {outcome.coat.name()}  [Health warning: may be deaf or blind]\n")
+    } else {
+      result[at].ends_with("  {outcome.coat.name()}\n")
+    }
+  }
+
+  fraction_width = outcomes.map(it => chance.fraction_text(it.chance).size).max() else 0
+  percent_width = outcomes.map(it => chance.percent_text(it.chance).size).max() else 0
+  outcomes.map(outcome => {
+    fraction = chance.fraction_text(outcome.chance).pad_start(fraction_width)
+    percent = chance.percent_text(outcome.chance).pad_start(percent_width)
+    warning = if outcome.coat.needs_warning() { "  [{coat.warning}]" } else { "" }
+    "{fraction}  {percent}  {outcome.coat.name()}{warning}\n"
+  })
 }
 
 // What a reader should know about the litter as a whole.
 pub fn notes(outcomes: [Outcome], mother: Parent, father: Parent) -> List<Text> {
-  var lines = List<Text>()
+  var remarks = List<Text>()
   risk: Chance = outcomes.filter(it => it.coat.needs_warning()).sum(it => it.chance)
   if risk > 0 {
-    lines.push("Each puppy's chance of being a double merle is {chance.fraction_text(risk)}.")
+    remarks.push("Each puppy's chance of being a double merle is {chance.fraction_text(risk)}.")
   }
 
   if (mother + father).any(gene => gene.first.size > 1 or gene.second.size > 1) {
-    lines.push("The alternatives of each either-or are counted as equally likely.")
+    remarks.push("The alternatives of each either-or are counted as equally likely.")
   }
 
-  lines
+  remarks
 }
 
 // Says what's wrong, and points at it in what was typed.
 pub fn rejection(whose: Str, typed: Str, mistake: Mistake) -> Text {
-  // Each character takes one column, so that the caret lines up.
+  // Each character takes one column, so that the caret remarks up.
   echo = printf.replace_control_chars(typed.split_in(ascii_set("\t\r\n")).join(" "))
   var text = """
     {whose}'s genotype, position {mistake.position}: {mistake.problem.message()}
