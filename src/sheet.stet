@@ -12,36 +12,65 @@ import ./portrait
 const name_width = 26
 
 // `captions` are lines of text for the top of the picture.
-pub fn svg(outcomes: [Outcome], captions: [Text]) -> Text {
-  sheet = Layout(outcomes.size, captions.size)
-  (width, height) = (sheet.width(), sheet.height())
+pub fn svg(outcomes: [Outcome], captions: [Text]) -> Text { drawing(outcomes, captions).xml() }
 
-  var parts = List<Html>()
+fn drawing(outcomes: [Outcome], captions: [Text]) -> Html {
+  // Every outcome's card is in the picture, at the place that the layout gives it.
+  claim every at, outcome in outcomes {
+    if placed_card(outcome, Layout(outcomes.size, captions.size).corner(at)) returns placed {
+      result.text().contains(placed.text())
+    }
+  }
+
+  sheet = Layout(outcomes.size, captions.size)
+  var parts: Html = ""
   for at, caption in captions {
-    y = caption_baseline(at)
-    parts.push("<text x='{margin}' y='{y}' font-size='13'>{caption}</text>\n")
+    parts.add("<text x='{margin}' y='{caption_baseline(at)}' font-size='13'>{caption}</text>\n")
   }
 
   for at, outcome in outcomes {
-    layout.Corner { x, y } = sheet.corner(at)
-    parts.push("<g class='outcome' transform='translate({x} {y})'>\n{card(outcome)}\n</g>\n")
+    invariant every done in 0..at {
+      if placed_card(outcomes[done], sheet.corner(done)) returns placed {
+        parts.text().contains(placed.text())
+      }
+    }
+
+    parts.add(placed_card(outcome, sheet.corner(at)))
   }
 
-  picture: Html = """
+  page(sheet.width(), sheet.height(), portrait.definitions(), parts)
+}
+
+fn page(width: Int, height: Int, definitions: Html, parts: Html) -> Html {
+  claim result.text().contains(parts.text())
+
+  """
     <svg xmlns="http://www.w3.org/2000/svg" width="{width}" height="{height}" viewBox="0 0 {width} {height}" font-family="sans-serif">
     <title>Possible coats</title>
     <defs>
-    {portrait.definitions()}
+    {definitions}
     </defs>
     <rect width="{width}" height="{height}" fill="#f4f1ea"/>
     <text x="{margin}" y="{margin + 20}" font-size="22" font-weight="bold">Possible coats, and each puppy's chance</text>
     {parts}</svg>
 
     """
-  picture.xml()
+}
+
+fn placed_card(outcome: Outcome, corner: layout.Corner) -> Html {
+  claim result.text().contains(card(outcome).text())
+  claim result.text()
+    .starts_with("<g class='outcome' transform='translate({corner.x} {corner.y})'>")
+
+  "<g class='outcome' transform='translate({corner.x} {corner.y})'>\n{card(outcome)}\n</g>\n"
 }
 
 fn card(outcome: Outcome) -> Html {
+  // A double merle's card has the warning.
+  claim if outcome.coat.merle is :double {
+    result.text().contains("Health warning: may be deaf or blind")
+  }
+
   center = card_width / 2
   var labels = List<Html>()
   for at, line in wrap(outcome.coat.name()) {
