@@ -24,22 +24,48 @@ Options is cli.Cli {
 
 // Returns none after printing what's wrong.
 fn read_parent(whose: Str, typed: Str) -> Parent? {
+  claim if result is some(parent) { notation.parse(typed) returns parsed and parsed == parent }
+
   notation.parse(typed) catch mistake {
     io.print_error("coats: {report.rejection(whose, typed, mistake)}")
     return none
   }
 }
 
+fn print_list(outcomes: [litter.Outcome], notes: [Text]) {
+  claim if succeeds { io.printed() == report.listing(outcomes, notes) }
+
+  list = report.listing(outcomes, notes)
+  io.with_stdout(add => add(list))
+}
+
 fn main() -> u8 {
+  // Nothing is saved unless both genotypes were accepted.
+  claim before io.save_or_print(_, _) {
+    any cli.read<Options>(_, _, _, _, _) returned options { are_valid(options) }
+  }
+
+  claim never uses files except [io.save_or_print]
+
+  // What's printed and drawn is the litter of the parents that were typed.
+  claim before print_list(outcomes, _) {
+    any cli.read<Options>(_, _, _, _, _) returned options { is_litter(outcomes, options) }
+  }
+
+  claim before sheet.svg(outcomes, _) {
+    any cli.read<Options>(_, _, _, _, _) returned options { is_litter(outcomes, options) }
+  }
+
+  // It only reports success once the list is printed and the picture is saved.
+  claim if result == 0 { print_list returned _ and io.save_or_print returned _ }
+
   options = cli.read<Options>("coats") catch e { return cli.report(e) }
   (some(mother), some(father)) =
     (read_parent("mother", options.mother), read_parent("father", options.father)) else return 2
 
   outcomes = litter.cross(mother, father)
   notes = report.notes(outcomes, mother, father)
-  io.with_stdout(add => add(report.listing(outcomes, notes))) catch e {
-    return io.report(1, "coats: the list is incomplete: {e}")
-  }
+  print_list(outcomes, notes) catch e { return io.report(1, "coats: the list is incomplete: {e}") }
 
   captions = ["Mother: {notation.written(mother)}", "Father: {notation.written(father)}"] + notes
   path: Path = if options.out is some(file) { file.path() } else { "litter.svg" }
@@ -49,4 +75,14 @@ fn main() -> u8 {
   }
 
   io.report(0, "Saved the picture as {path}")
+}
+
+spec fn are_valid(options: Options) -> Bool {
+  notation.parse(options.mother) succeeds and notation.parse(options.father) succeeds
+}
+
+spec fn is_litter(outcomes: [litter.Outcome], options: Options) -> Bool {
+  notation.parse(options.mother) returns mother
+    and notation.parse(options.father) returns father
+    and outcomes == litter.cross(mother, father)
 }
