@@ -38,5 +38,7 @@ pub type Choice = List<Allele> where 1 <= it.size <= 4
 // A parent's two alleles at one locus.
 pub data Gene { first: Choice, second: Choice }
 
+pub fn Gene.locus(self) -> Locus { @first[0].locus }
+
 // A gene for each locus, in the order of `Locus.all`.
 pub type Parent = List<Gene> where it.size == 6

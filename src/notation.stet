@@ -16,15 +16,10 @@ pub type Problem =
 pub data Mistake { position: Int, problem: Problem }
 
 pub fn parse(text: Str) -> Parent {
-  var scanner = scan.new(text), found = Map<Locus, Gene>()
+  var scanner = scan.new(text), given = List<Gene>()
   scanner.skip_while(separators)
   while not scanner.is_at_end() {
-    start = scanner.offset()
-    gene = read_gene(edit scanner)
-    locus = gene.first[0].locus
-    if found.has(locus) { fail mistake(start, :repeated_locus(locus)) }
-    found[locus] = gene
-
+    given.push(read_gene(edit scanner, given))
     if scanner.eat_while(separators).is_empty() and not scanner.is_at_end() {
       fail mistake(scanner.offset(), :expected_separator)
     }
@@ -32,7 +27,8 @@ pub fn parse(text: Str) -> Parent {
 
   var parent = List<Gene>()
   for locus in Locus.all {
-    gene = found.get(locus) else fail mistake(text.size, :missing_locus(locus))
+    gene = given.first_where(it => it.locus() == locus)
+      else fail mistake(text.size, :missing_locus(locus))
     parent.push(gene)
   }
 
@@ -46,12 +42,21 @@ const symbol_bytes = ascii_set_where(byte => byte is 'a'..='z' | 'A'..='Z' | '0'
 // as the characters.
 fn mistake(offset: Size, problem: Problem) -> Mistake { Mistake { position: offset + 1, problem } }
 
-fn read_gene(edit scanner: Scanner) -> Gene {
-  if read_joined_pair(edit scanner) is some(gene) { return gene }
+// `given` has the genes that came before this one.
+fn read_gene(edit scanner: Scanner, given: [Gene]) -> Gene {
+  start = scanner.offset()
+  pair = read_joined_pair(edit scanner)
+  allele = if pair is some(gene) { gene.first[0] } else { read_allele(edit scanner, none) }
+  if given.any(gene => gene.locus() == allele.locus) {
+    fail mistake(start, :repeated_locus(allele.locus))
+  }
 
-  first = read_choice(edit scanner, none)
+  if pair is some(gene) { return gene }
+
+  first = read_choice(edit scanner, allele)
   if not scanner.eat("/") { fail mistake(scanner.offset(), :expected_slash) }
-  Gene { first, second: read_choice(edit scanner, first[0].locus) }
+  other = read_allele(edit scanner, allele.locus)
+  Gene { first, second: read_choice(edit scanner, other) }
 }
 
 // Reads two alleles with no slash, as in "Bb" or "atat", if that's what comes next.
@@ -71,12 +76,12 @@ fn second_of_pair(word: Str, first: Allele) -> Allele? {
   if second.locus == first.locus { second } else { none }
 }
 
-// Reads alleles that are separated by bars. If no locus is given, the first of them decides it.
-fn read_choice(edit scanner: Scanner, locus: Locus?) -> Choice {
-  var alleles: List<Allele> = [read_allele(edit scanner, locus)]
+// Reads any alternatives that follow an allele, each after a bar.
+fn read_choice(edit scanner: Scanner, first: Allele) -> Choice {
+  var alleles: List<Allele> = [first]
   while scanner.eat("|") {
     start = scanner.offset()
-    allele = read_allele(edit scanner, alleles[0].locus)
+    allele = read_allele(edit scanner, first.locus)
     if alleles.has(allele) { fail mistake(start, :repeated_alternative(allele)) }
     alleles.push(allele)
   }

@@ -53,6 +53,12 @@ test "a malformed genotype is rejected with its position" {
   expect rejection("E/e B/b ee") == "9: the extension locus is given twice"
 }
 
+test "a locus that's given twice is reported before a later mistake in the same pair" {
+  expect rejection("Ee E/x") == "4: the extension locus is given twice"
+  expect rejection("Ee e|e/e") == "4: the extension locus is given twice"
+  expect rejection("Ee E") == "4: the extension locus is given twice"
+}
+
 test "a locus that's left out isn't guessed" {
   expect rejection("") == "1: the extension locus (Em, E, e) is missing"
   expect rejection("Ee Bb Dd kyky atat") == "19: the merle locus (M, m) is missing"
