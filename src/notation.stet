@@ -1,6 +1,7 @@
 // Reads a genotype as a person types it, such as "E/e Bb D/D|d ky/ky at/a M/m".
 import scan { Scanner }
 import ./genes { Allele, Choice, Gene, Locus, Parent }
+import ./grammar { are_alternatives, has_locus, is_between_words, reads_as, spelled, spells }
 
 pub type Problem =
   | expected_allele
@@ -16,23 +17,72 @@ pub type Problem =
 pub data Mistake { position: Int, problem: Problem }
 
 pub fn parse(text: Str) -> Parent {
-  var scanner = scan.new(text), given = List<Gene>()
-  scanner.skip_while(separators)
-  while not scanner.is_at_end() {
-    given.push(read_gene(edit scanner, given))
-    if scanner.eat_while(separators).is_empty() and not scanner.is_at_end() {
-      fail mistake(scanner.offset(), :expected_separator)
+  // Nothing is guessed or dropped: the parent has just the genes that the text's words spell, each
+  // at its own locus.
+  claim if succeeds {
+    any typed: List<Gene> {
+      reads_as(text, typed)
+        and (every gene in typed { result[Int(gene.locus())] == gene })
+        and every at, gene in result { typed.has(gene) and Int(gene.locus()) == at }
     }
   }
 
+  given = read_genes(text)
   var parent = List<Gene>()
-  for locus in Locus.all {
+  for at, locus in Locus.all {
+    invariant parent.size == at
+      and every i, gene in parent { given.has(gene) and Int(gene.locus()) == i }
+
     gene = given.first_where(it => it.locus() == locus)
       else fail mistake(text.size, :missing_locus(locus))
     parent.push(gene)
   }
 
   parent
+}
+
+// Returns the genes in the order that they were typed.
+fn read_genes(text: Str) -> List<Gene> {
+  claim if succeeds { reads_as(text, result) }
+
+  var scanner = scan.new(text), given = List<Gene>()
+  scanner.skip_while(separators)
+  proof grammar.separators_add_no_word([], consumed(scanner))
+  while not scanner.is_at_end() {
+    invariant scanner.text == text and is_in_step(scanner)
+    invariant reads_as(consumed(scanner), given)
+    invariant scanner.is_at_end() or is_between_words(consumed(scanner))
+
+    spec done = consumed(scanner)
+    spec start = scanner
+    gene = read_gene(edit scanner, given)
+    spec word = eaten(start, scanner)
+    gap = scanner.eat_while(separators)
+    if gap.is_empty() and not scanner.is_at_end() {
+      fail mistake(scanner.offset(), :expected_separator)
+    }
+
+    prove consumed(scanner) == done + word + gap.bytes
+    proof grammar.gene_is_added(done, given, word, gene, gap)
+    given.push(gene)
+  }
+
+  given
+}
+
+spec fn consumed(scanner: Scanner) -> [u8] { scanner.text.bytes[..scanner.offset()] }
+
+spec fn is_in_step(scanner: Scanner) -> Bool {
+  scanner.rest.bytes == scanner.text.bytes[scanner.offset()..]
+}
+
+spec fn eaten(before: Scanner, after: Scanner) -> [u8] {
+  before.rest.bytes[..max(before.rest.size - after.rest.size, 0)]
+}
+
+// Whether a scanner has moved past just these bytes.
+spec fn has_read(before: Scanner, bytes: [u8], after: Scanner) -> Bool {
+  after.text == before.text and before.rest.bytes == bytes + after.rest.bytes
 }
 
 const separators = ascii_set(" ,\t\r\n")
@@ -44,6 +94,12 @@ fn mistake(offset: Size, problem: Problem) -> Mistake { Mistake { position: offs
 
 // `given` has the genes that came before this one.
 fn read_gene(edit scanner: Scanner, given: [Gene]) -> Gene {
+  claim if succeeds {
+    has_read(old scanner, eaten(old scanner, scanner), scanner)
+      and spells(eaten(old scanner, scanner), result)
+      and not has_locus(given, result.locus())
+  }
+
   start = scanner.offset()
   pair = read_joined_pair(edit scanner)
   allele = if pair is some(gene) { gene.first[0] } else { read_allele(edit scanner, none) }
@@ -61,6 +117,15 @@ fn read_gene(edit scanner: Scanner, given: [Gene]) -> Gene {
 
 // Reads two alleles with no slash, as in "Bb" or "atat", if that's what comes next.
 fn read_joined_pair(edit scanner: Scanner) -> Gene? {
+  claim if result is some(gene) {
+    gene.first.size == 1
+      and gene.second.size == 1
+      and gene.second[0].locus == gene.locus()
+      and has_read(old scanner, spelled(gene.first) + spelled(gene.second), scanner)
+  } else {
+    has_read(old scanner, [], scanner)
+  }
+
   var ahead = copy scanner
   word = ahead.eat_while(symbol_bytes)
   if ahead.peek_byte() is some('/' | '|') { return none }
@@ -72,14 +137,31 @@ fn read_joined_pair(edit scanner: Scanner) -> Gene? {
 }
 
 fn second_of_pair(word: Str, first: Allele) -> Allele? {
+  claim if result is some(second) {
+    word.bytes == first.symbol.bytes + second.symbol.bytes and second.locus == first.locus
+  }
+
   second = try allele_for(try word.strip_prefix(first.symbol))
   if second.locus == first.locus { second } else { none }
 }
 
 // Reads any alternatives that follow an allele, each after a bar.
 fn read_choice(edit scanner: Scanner, first: Allele) -> Choice {
+  claim if succeeds {
+    result[0] == first
+      and are_alternatives(result, first.locus)
+      and scanner.text == (old scanner).text
+      and first.symbol.bytes + (old scanner).rest.bytes == spelled(result) + scanner.rest.bytes
+  }
+
   var alleles: List<Allele> = [first]
   while scanner.eat("|") {
+    invariant alleles.size > 0
+      and alleles[0] == first
+      and are_alternatives(alleles, first.locus)
+      and scanner.text == (old scanner).text
+    invariant first.symbol.bytes + (old scanner).rest.bytes == spelled(alleles) + scanner.rest.bytes
+
     start = scanner.offset()
     allele = read_allele(edit scanner, first.locus)
     if alleles.has(allele) { fail mistake(start, :repeated_alternative(allele)) }
@@ -90,6 +172,10 @@ fn read_choice(edit scanner: Scanner, first: Allele) -> Choice {
 }
 
 fn read_allele(edit scanner: Scanner, locus: Locus?) -> Allele {
+  claim if succeeds {
+    has_read(old scanner, result.symbol, scanner) and (locus is none or locus == result.locus)
+  }
+
   start = scanner.offset()
   symbol = scanner.eat_while(symbol_bytes)
   if symbol.is_empty() { fail mistake(start, :expected_allele) }
@@ -102,7 +188,15 @@ fn read_allele(edit scanner: Scanner, locus: Locus?) -> Allele {
   allele
 }
 
-fn allele_for(symbol: Str) -> Allele? { Allele.all.first_where(allele => allele.symbol == symbol) }
+fn allele_for(symbol: Str) -> Allele? {
+  claim if result is some(found) {
+    found.symbol == symbol
+  } else {
+    every allele: Allele { allele.symbol != symbol }
+  }
+
+  Allele.all.first_where(allele => allele.symbol == symbol)
+}
 
 // The way back from `parse`, with slashes and in the usual order.
 pub fn written(parent: Parent) -> Text {
