@@ -10,7 +10,10 @@ pub spec fn words(text: [u8]) -> [[u8]] {
 
 // The alleles' symbols, with bars between them.
 pub spec fn spelled(alleles: [Allele]) -> [u8] {
+  claim alleles.size == 0 or is_word(result)
+
   last = alleles.last() else return ""
+  prove is_word(last.symbol.bytes) by { cases last }
   if alleles.size == 1 {
     last.symbol.bytes
   } else {
@@ -93,16 +96,6 @@ pub proof fn word_is_added(text: [u8], word: [u8]) {
   }
 }
 
-pub proof fn choice_is_a_word(alleles: [Allele]) {
-  require alleles.size > 0
-  decreases alleles.size
-  claim is_word(spelled(alleles))
-
-  prove is_word(alleles[alleles.size - 1].symbol.bytes) by { cases alleles[alleles.size - 1] }
-
-  if alleles.size > 1 { choice_is_a_word(alleles[..alleles.size - 1]) }
-}
-
 pub proof fn gene_is_added(text: [u8], given: [Gene], word: [u8], gene: Gene, gap: [u8]) {
   require reads_as(text, given), is_between_words(text)
   require spells(word, gene), not has_locus(given, gene.locus())
@@ -110,9 +103,8 @@ pub proof fn gene_is_added(text: [u8], given: [Gene], word: [u8], gene: Gene, ga
   claim reads_as(text + word + gap, given + [gene])
   claim is_word(word)
 
-  choice_is_a_word(gene.first)
-  choice_is_a_word(gene.second)
   prove is_word(word)
+
   word_is_added(text, word)
   separators_add_no_word(text + word, gap)
 }

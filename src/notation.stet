@@ -2,6 +2,7 @@
 import scan { Scanner }
 import ./genes { Allele, Choice, Gene, Locus, Parent }
 import ./grammar { are_alternatives, has_locus, is_between_words, reads_as, spelled, spells }
+import ./mistakes { is_end_of_choice, is_end_of_symbol, is_joined_pair, symbol_at }
 
 pub type Problem =
   | expected_allele
@@ -27,6 +28,9 @@ pub fn parse(text: Str) -> Parent {
     }
   }
 
+  // A rejection has the position of the first mistake, in characters, and says what's wrong there.
+  claim if fails found { is_first_mistake(text, found) }
+
   given = read_genes(text)
   var parent = List<Gene>()
   for at, locus in Locus.all {
@@ -41,24 +45,52 @@ pub fn parse(text: Str) -> Parent {
   parent
 }
 
+spec fn is_first_mistake(text: [u8], found: Mistake) -> Bool {
+  at = found.position - 1
+  0 <= at <= text.size
+    and is_ascii(text[..at])
+    and mistakes.is_first(text[..at], text[at..], found.problem)
+}
+
+spec fn is_ascii(text: [u8]) -> Bool {
+  every byte in text { byte < 128 }
+}
+
 // Returns the genes in the order that they were typed.
 fn read_genes(text: Str) -> List<Gene> {
-  claim if succeeds { reads_as(text, result) }
+  claim if succeeds { reads_as(text, result) and is_ascii(text) }
+  claim if fails found { is_first_mistake(text, found) }
 
   var scanner = scan.new(text), given = List<Gene>()
   scanner.skip_while(separators)
   proof grammar.separators_add_no_word([], consumed(scanner))
   while not scanner.is_at_end() {
     invariant scanner.text == text and is_in_step(scanner)
-    invariant reads_as(consumed(scanner), given)
+    invariant reads_as(consumed(scanner), given) and is_ascii(consumed(scanner))
+    invariant scanner.is_at_end() or not mistakes.is_end_of_word(scanner.rest)
     invariant scanner.is_at_end() or is_between_words(consumed(scanner))
 
     spec done = consumed(scanner)
     spec start = scanner
-    gene = read_gene(edit scanner, given)
+    gene = read_gene(edit scanner, given) catch found {
+      prove text.bytes[..found.position - 1] == done + leading_to(start, found)
+      prove text.bytes[found.position - 1..] == starting_at(start, found)
+      proof mistakes.follows_whole_genes(
+        done,
+        given,
+        leading_to(start, found),
+        starting_at(start, found),
+        found.problem,
+      )
+      fail found
+    }
+
     spec word = eaten(start, scanner)
     gap = scanner.eat_while(separators)
     if gap.is_empty() and not scanner.is_at_end() {
+      prove consumed(scanner) == done + word
+      proof grammar.gene_is_added(done, given, word, gene, [])
+      proof mistakes.follows_whole_genes(done, given, word, scanner.rest, :expected_separator)
       fail mistake(scanner.offset(), :expected_separator)
     }
 
@@ -85,6 +117,24 @@ spec fn has_read(before: Scanner, bytes: [u8], after: Scanner) -> Bool {
   after.text == before.text and before.rest.bytes == bytes + after.rest.bytes
 }
 
+// What a scanner has left to read before a mistake, and from the mistake on.
+spec fn leading_to(scanner: Scanner, found: Mistake) -> [u8] {
+  scanner.rest.bytes[..distance(scanner, found)]
+}
+
+spec fn starting_at(scanner: Scanner, found: Mistake) -> [u8] {
+  scanner.rest.bytes[distance(scanner, found)..]
+}
+
+spec fn distance(scanner: Scanner, found: Mistake) -> Int {
+  min(max(found.position - 1 - scanner.offset(), 0), scanner.rest.size)
+}
+
+spec fn is_ahead(scanner: Scanner, found: Mistake) -> Bool {
+  scanner.offset() < found.position <= scanner.text.size + 1
+    and is_ascii(leading_to(scanner, found))
+}
+
 const separators = ascii_set(" ,\t\r\n")
 const symbol_bytes = ascii_set_where(byte => byte is 'a'..='z' | 'A'..='Z' | '0'..='9')
 
@@ -98,6 +148,17 @@ fn read_gene(edit scanner: Scanner, given: [Gene]) -> Gene {
     has_read(old scanner, eaten(old scanner, scanner), scanner)
       and spells(eaten(old scanner, scanner), result)
       and not has_locus(given, result.locus())
+      and is_end_of_choice(scanner.rest)
+  }
+
+  claim if fails found and not mistakes.is_end_of_word((old scanner).rest) {
+    is_ahead(old scanner, found)
+      and mistakes.is_in_gene(
+        leading_to(old scanner, found),
+        starting_at(old scanner, found),
+        given,
+        found.problem,
+      )
   }
 
   start = scanner.offset()
@@ -122,12 +183,16 @@ fn read_joined_pair(edit scanner: Scanner) -> Gene? {
       and gene.second.size == 1
       and gene.second[0].locus == gene.locus()
       and has_read(old scanner, spelled(gene.first) + spelled(gene.second), scanner)
+      and is_joined_pair((old scanner).rest, gene.first[0])
+      and is_end_of_choice(scanner.rest)
   } else {
     has_read(old scanner, [], scanner)
+      and every allele: Allele { not is_joined_pair((old scanner).rest, allele) }
   }
 
   var ahead = copy scanner
   word = ahead.eat_while(symbol_bytes)
+  prove word.bytes == symbol_at(scanner.rest)
   if ahead.peek_byte() is some('/' | '|') { return none }
 
   first = try Allele.all.first_where(allele => second_of_pair(word, allele) is not none)
@@ -139,6 +204,10 @@ fn read_joined_pair(edit scanner: Scanner) -> Gene? {
 fn second_of_pair(word: Str, first: Allele) -> Allele? {
   claim if result is some(second) {
     word.bytes == first.symbol.bytes + second.symbol.bytes and second.locus == first.locus
+  } else {
+    every second: Allele {
+      second.locus != first.locus or word.bytes != first.symbol.bytes + second.symbol.bytes
+    }
   }
 
   second = try allele_for(try word.strip_prefix(first.symbol))
@@ -152,6 +221,16 @@ fn read_choice(edit scanner: Scanner, first: Allele) -> Choice {
       and are_alternatives(result, first.locus)
       and scanner.text == (old scanner).text
       and first.symbol.bytes + (old scanner).rest.bytes == spelled(result) + scanner.rest.bytes
+      and (not is_end_of_symbol((old scanner).rest) or is_end_of_choice(scanner.rest))
+  }
+
+  claim if fails found {
+    is_ahead(old scanner, found) and any earlier: Choice {
+      earlier[0] == first
+        and are_alternatives(earlier, first.locus)
+        and first.symbol.bytes + leading_to(old scanner, found) == spelled(earlier) + "|"
+        and mistakes.is_bad_alternative(starting_at(old scanner, found), earlier, found.problem)
+    }
   }
 
   var alleles: List<Allele> = [first]
@@ -161,6 +240,7 @@ fn read_choice(edit scanner: Scanner, first: Allele) -> Choice {
       and are_alternatives(alleles, first.locus)
       and scanner.text == (old scanner).text
     invariant first.symbol.bytes + (old scanner).rest.bytes == spelled(alleles) + scanner.rest.bytes
+    invariant not is_end_of_symbol((old scanner).rest) or is_end_of_symbol(scanner.rest)
 
     start = scanner.offset()
     allele = read_allele(edit scanner, first.locus)
@@ -173,11 +253,20 @@ fn read_choice(edit scanner: Scanner, first: Allele) -> Choice {
 
 fn read_allele(edit scanner: Scanner, locus: Locus?) -> Allele {
   claim if succeeds {
-    has_read(old scanner, result.symbol, scanner) and (locus is none or locus == result.locus)
+    has_read(old scanner, result.symbol, scanner)
+      and (locus is none or locus == result.locus)
+      and symbol_at((old scanner).rest) == result.symbol
+      and is_end_of_symbol(scanner.rest)
+  }
+
+  claim if fails found {
+    found.position == (old scanner).offset() + 1
+      and mistakes.is_bad_allele((old scanner).rest, locus, found.problem)
   }
 
   start = scanner.offset()
   symbol = scanner.eat_while(symbol_bytes)
+  prove symbol.bytes == symbol_at((old scanner).rest)
   if symbol.is_empty() { fail mistake(start, :expected_allele) }
 
   allele = allele_for(symbol) else fail mistake(start, :unknown_allele(symbol))
