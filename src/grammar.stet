@@ -84,7 +84,7 @@ pub proof fn separators_add_no_word(text: [u8], gap: [u8]) {
 }
 
 pub proof fn word_is_added(text: [u8], word: [u8]) {
-  require is_between_words(text), is_word(word)
+  require is_between_words(text), word.size > 0, every byte in word { not is_separator(byte) }
   claim words(text + word) == words(text) + [word]
 
   prove word.split_where(byte => is_separator(byte)) == [word]

@@ -3,6 +3,7 @@ import scan { Scanner }
 import ./genes { Allele, Choice, Gene, Locus, Parent }
 import ./grammar { are_alternatives, has_locus, is_between_words, reads_as, spelled, spells }
 import ./mistakes { is_end_of_choice, is_end_of_symbol, is_joined_pair, symbol_at }
+import ./valid
 
 pub type Problem =
   | expected_allele
@@ -43,6 +44,18 @@ pub fn parse(text: Str) -> Parent {
   }
 
   parent
+}
+
+// A valid genotype is never rejected.
+pub proof fn valid_is_accepted(text: Str, genes: [Gene]) {
+  require valid.is_genotype(text, genes)
+  claim parse(text) succeeds
+
+  if parse(text) fails found {
+    at = found.position - 1
+    prove text.bytes == text.bytes[..at] + text.bytes[at..]
+    valid.has_no_mistake(text.bytes[..at], text.bytes[at..], genes, found.problem)
+  }
 }
 
 spec fn is_first_mistake(text: [u8], found: Mistake) -> Bool {
