@@ -31,6 +31,8 @@
 - A position counts characters from 1 within that parent's genotype. A missing locus is reported
   just past the end, and a bad pair with no slash, such as `Bx`, at its start.
 - The first mistake in each parent is reported, with exit code 2, and nothing is listed or saved.
+- An argument that starts with a dash is read as a genotype, unless it's one of the options. So `-o`
+  needs a space before its file.
 - The picture replaces any file of its name. If it can't be saved, the list is still printed, and
   the exit code is 1.
 - A portrait is an illustration: every patched merle has blue eyes, and a coat always gets the same

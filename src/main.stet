@@ -13,11 +13,13 @@ import ./sheet
 // are Em E e, B b, D d, KB kbr ky, Ay aw at a, M m. Write one that you don't know as an either-or,
 // as in B/B|b.
 data Options {
-  mother: Text,    // her genotype, in quotes
-  father: Text,    // his genotype, in quotes
-  out: cli.File?,  // where to save the SVG picture (litter.svg if not given)
+  mother: cli.AnyText,  // her genotype, in quotes
+  father: cli.AnyText,  // his genotype, in quotes
+  out: cli.File?,       // where to save the SVG picture (litter.svg if not given)
 }
 
+// The genotypes are AnyText so that one like "-/e" is rejected with its position, and not as an
+// unknown option.
 Options is cli.Cli {
   mother as "MOTHER", father as "FATHER", out as "-o --out FILE"
 }
@@ -60,8 +62,10 @@ fn main() -> u8 {
   claim if result == 0 { print_list returned _ and io.save_or_print returned _ }
 
   options = cli.read<Options>("coats") catch e { return cli.report(e) }
-  (some(mother), some(father)) =
-    (read_parent("mother", options.mother), read_parent("father", options.father)) else return 2
+  (some(mother), some(father)) = (
+    read_parent("mother", options.mother.text()),
+    read_parent("father", options.father.text()),
+  ) else return 2
 
   outcomes = litter.cross(mother, father)
   notes = report.notes(outcomes, mother, father)
@@ -78,11 +82,11 @@ fn main() -> u8 {
 }
 
 spec fn are_valid(options: Options) -> Bool {
-  notation.parse(options.mother) succeeds and notation.parse(options.father) succeeds
+  notation.parse(options.mother.text()) succeeds and notation.parse(options.father.text()) succeeds
 }
 
 spec fn is_litter(outcomes: [litter.Outcome], options: Options) -> Bool {
-  notation.parse(options.mother) returns mother
-    and notation.parse(options.father) returns father
+  notation.parse(options.mother.text()) returns mother
+    and notation.parse(options.father.text()) returns father
     and outcomes == litter.cross(mother, father)
 }

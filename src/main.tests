@@ -85,6 +85,15 @@ test "both parents' mistakes are reported at once" with scenarios {
   })
 }
 
+test "a genotype that starts with a dash is rejected with its position too" with scenarios {
+  with_tool(() => {
+    result = run_command("'-/- Bb Dd KBKB aa mm' '-/e Bb Dd KBKB aa mm'")
+    expect result.exit_code == 2 and result.stdout == ""
+    expect result.stderr.contains("mother's genotype, position 1: expected an allele")
+    expect result.stderr.contains("father's genotype, position 1: expected an allele")
+  })
+}
+
 test "it takes two parents" with scenarios {
   with_tool(() => {
     expect run_command(black).exit_code == 2
