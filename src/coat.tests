@@ -46,3 +46,20 @@ test "recessive red covers agouti and dominant black, but not brown and dilute" 
 test "each of the 168 coats has a name of its own" {
   expect Set.of(samples.all_coats().map(coat => coat.name())).size == 168
 }
+
+test "a name has the word for each thing that a coat has, and for nothing that it lacks" {
+  for coat in samples.all_coats() {
+    name = coat.name()
+    markings: Markings? = if coat.pattern is :agouti(shown) { shown } else { none }
+    expect name.words().has("red") == (coat.pattern is :red)
+    expect name.contains("liver") == (coat.pigment is :liver)
+    expect name.contains("lilac") == (coat.pigment is :lilac)
+    expect name.contains("slate") == (coat.pigment is :blue and coat.has_patches())
+    expect name.contains("points") == (markings?.agouti == :tan_points)
+    expect name.contains("wolf") == (markings?.agouti == :wolf_sable)
+    expect name.contains("brindle") == (markings?.has_brindle else false)
+    expect name.contains("mask") == (markings?.has_mask else false)
+    expect name.contains("merle") == (coat.merle is not :absent)
+    expect name.contains("double") == (coat.merle is :double)
+  }
+}

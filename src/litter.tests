@@ -98,7 +98,7 @@ fn expect_as_model(mother: Parent, father: Parent) {
   expected = model(mother, father)
   expect Map.of(outcomes, it => (it.coat, chance.fraction_text(it.chance))) == expected
   expect outcomes.size == expected.size
-  expect outcomes.map(it => -it.chance).is_sorted()
+  expect outcomes.map(it => (-it.chance, it.coat.name())).is_sorted()
 }
 
 // The bits of `pick` choose some of the locus's alleles, and never none.

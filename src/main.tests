@@ -110,8 +110,19 @@ test "saves one picture, with the parents and a swatch for each outcome" with sc
     }
 
     picture = read_file("litter.svg") else panic("it wasn't saved")
+    expect picture.contains("Mother: E/E B/B D/D KB/KB a/a m/m")
     expect picture.contains("Father: E/e B/b D/d KB/KB a/a m/m")
     expect picture.count("class='outcome'") == 1
+  })
+}
+
+test "the picture has the notes, whichever allele of either parent is a guess" with scenarios {
+  with_tool(() => {
+    (guess, sure) = ("'EE BB DD KBKB aa {each("M|m/m", "m/M|m")}'", "'EE BB DD KBKB aa MM'")
+    expect run_command(each("{guess} {sure}", "{sure} {guess}")).exit_code == 0
+    picture = read_file("litter.svg") else panic("it wasn't saved")
+    expect picture.contains("chance of being a double merle is 1/4.")
+    expect picture.contains("counted as equally likely")
   })
 }
 

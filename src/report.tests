@@ -23,3 +23,15 @@ test "whatever is typed, a mistake's position is inside it or just past its end"
     return
   }
 }
+
+test "the caret stays under the mistake when tabs or line breaks come before it" {
+  typed = "Ee{each("\t", "\r\n", ", ")}B/x\u{1b}[0m"
+  _ = notation.parse(typed) catch mistake {
+    [_, echo, caret, ..] = rejection("mother", typed, mistake).lines() else panic("it's cut short")
+    expect echo.find('x') == caret.find('^')
+    expect not echo.chars.any(char => char.is_unsafe_to_print())
+    return
+  }
+
+  panic("it was accepted")
+}

@@ -93,3 +93,11 @@ test "the cards are on the sheet and below the captions, and none covers another
     expect areas[..at].all(earlier => earlier.right <= area.left or earlier.bottom <= area.top)
   }
 }
+
+test "a coat gets the same patches in every litter, and another coat gets others" {
+  merle = coat.Coat { pigment: :black, pattern: :solid, merle: :single }
+  alone = between(cards([merle])[0], " d='", "'")
+  both = cards([coat.Coat { ..merle, pigment: :liver }, merle])
+  expect between(both[1], " d='", "'") == alone
+  expect between(both[0], " d='", "'") != alone
+}
