@@ -66,6 +66,10 @@ fn placed_card(outcome: Outcome, corner: layout.Corner) -> Html {
 }
 
 fn card(outcome: Outcome) -> Html {
+  // Patches are drawn just for a coat that carries merle, and isn't recessive red.
+  claim (portrait.patches_layer called)
+    == (outcome.coat.merle is not :absent and outcome.coat.pattern is not :red)
+
   // A double merle's card has the warning.
   claim if outcome.coat.merle is :double {
     result.text().contains("Health warning: may be deaf or blind")
