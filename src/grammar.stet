@@ -64,10 +64,7 @@ pub proof fn separator_divides(left: [u8], separator: u8, right: [u8]) {
   whole = left + [separator] + right
   if left.find_where(byte => is_separator(byte)) is some(at) {
     find_at(whole, byte => is_separator(byte), at)
-    prove whole[at + 1..] == left[at + 1..] + [separator] + right
     separator_divides(left[at + 1..], separator, right)
-  } else {
-    find_at(whole, byte => is_separator(byte), left.size)
   }
 }
 
@@ -79,7 +76,6 @@ pub proof fn separators_add_no_word(text: [u8], gap: [u8]) {
   if gap.last() is some(last) {
     separators_add_no_word(text, gap[..gap.size - 1])
     separator_divides(text + gap[..gap.size - 1], last, [])
-    prove text + gap == text + gap[..gap.size - 1] + [last] + []
   }
 }
 
@@ -96,14 +92,13 @@ pub proof fn word_is_added(text: [u8], word: [u8]) {
   }
 }
 
+// One more gene, and any separators after it, can follow those that have been read.
 pub proof fn gene_is_added(text: [u8], given: [Gene], word: [u8], gene: Gene, gap: [u8]) {
   require reads_as(text, given), is_between_words(text)
   require spells(word, gene), not has_locus(given, gene.locus())
   require every byte in gap { is_separator(byte) }
   claim reads_as(text + word + gap, given + [gene])
   claim is_word(word)
-
-  prove is_word(word)
 
   word_is_added(text, word)
   separators_add_no_word(text + word, gap)

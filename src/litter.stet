@@ -144,6 +144,7 @@ fn puppies(genes: [Gene]) -> Puppies {
   so_far
 }
 
+// `later` has the genes that are still to come, for the claims to look ahead to.
 fn inherit(so_far: Puppies, gene: Gene, later: ProofOnly<[Gene]>) -> Puppies {
   claim result.values().sum() == 24 * so_far.values().sum()
   claim every wanted: Coat {

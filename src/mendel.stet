@@ -14,6 +14,7 @@ pub spec fn ways(inherited: [Allele], genes: [Gene], coat: Coat) -> Int {
     + ways_through(inherited, gene.second, genes[1..], coat)
 }
 
+// The part of `ways` in which the next allele comes from this side of its gene.
 pub spec fn ways_through(inherited: [Allele], choice: Choice, later: [Gene], coat: Coat) -> Int {
   decreases (later.size, 1)
   claim result >= 0
@@ -62,6 +63,7 @@ pub spec fn most_merle(genes: [Gene]) -> [Allele] {
   genes.map(gene => if may_pass(gene, :merle) { Allele.merle } else { gene.first[0] })
 }
 
+// That puppy is possible, and has a merle allele from each gene that may pass one on.
 pub proof fn most_merle_can_be_born(inherited: [Allele], genes: [Gene]) {
   decreases genes.size
   claim ways(inherited, genes, by_dominance(inherited + most_merle(genes))) > 0
@@ -69,7 +71,6 @@ pub proof fn most_merle_can_be_born(inherited: [Allele], genes: [Gene]) {
 
   if genes.size > 0 {
     allele = most_merle(genes)[0]
-    prove most_merle(genes) == [allele] + most_merle(genes[1..])
     prove inherited + most_merle(genes) == inherited + [allele] + most_merle(genes[1..])
     most_merle_can_be_born(inherited + [allele], genes[1..])
   }

@@ -22,6 +22,7 @@ pub spec fn is_first(before: [u8], after: [u8], problem: Problem) -> Bool {
   }
 }
 
+// Here `before` begins where the gene does, and `given` has the genes that came earlier.
 pub spec fn is_in_gene(before: [u8], after: [u8], given: [Gene], problem: Problem) -> Bool {
   if problem is :expected_separator {
     not is_end_of_word(after)
@@ -38,6 +39,7 @@ pub spec fn is_in_gene(before: [u8], after: [u8], given: [Gene], problem: Proble
   }
 }
 
+// A word can't start with anything but an allele or a joined pair, of a new locus.
 pub spec fn is_bad_start(after: [u8], given: [Gene], problem: Problem) -> Bool {
   if problem is :repeated_locus(locus) {
     has_locus(given, locus) and any allele: Allele {
@@ -50,6 +52,7 @@ pub spec fn is_bad_start(after: [u8], given: [Gene], problem: Problem) -> Bool {
   }
 }
 
+// The mistake is where a slash is due, or an allele is due after a bar or the slash.
 pub spec fn is_past_first_choice(
   before: [u8],
   after: [u8],
@@ -126,7 +129,4 @@ pub proof fn follows_whole_genes(
 ) {
   require reads_as(done, given), is_between_words(done), is_in_gene(before, after, given, problem)
   claim is_first(done + before, after, problem)
-
-  prove problem is not :missing_locus(_)
-  prove (done + before)[..done.size] == done and (done + before)[done.size..] == before
 }

@@ -53,7 +53,6 @@ pub proof fn valid_is_accepted(text: Str, genes: [Gene]) {
 
   if parse(text) fails found {
     at = found.position - 1
-    prove text.bytes == text.bytes[..at] + text.bytes[at..]
     valid.has_no_mistake(text.bytes[..at], text.bytes[at..], genes, found.problem)
   }
 }
@@ -85,19 +84,7 @@ fn read_genes(text: Str) -> List<Gene> {
 
     spec done = consumed(scanner)
     spec start = scanner
-    gene = read_gene(edit scanner, given) catch found {
-      prove text.bytes[..found.position - 1] == done + leading_to(start, found)
-      prove text.bytes[found.position - 1..] == starting_at(start, found)
-      proof mistakes.follows_whole_genes(
-        done,
-        given,
-        leading_to(start, found),
-        starting_at(start, found),
-        found.problem,
-      )
-      fail found
-    }
-
+    gene = read_gene(edit scanner, given)
     spec word = eaten(start, scanner)
     gap = scanner.eat_while(separators)
     if gap.is_empty() and not scanner.is_at_end() {
@@ -107,7 +94,6 @@ fn read_genes(text: Str) -> List<Gene> {
       fail mistake(scanner.offset(), :expected_separator)
     }
 
-    prove consumed(scanner) == done + word + gap.bytes
     proof grammar.gene_is_added(done, given, word, gene, gap)
     given.push(gene)
   }

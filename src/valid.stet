@@ -22,7 +22,6 @@ pub proof fn has_no_mistake(before: [u8], after: [u8], genes: [Gene], problem: P
   prove every given: List<Gene> {
     if after == "" and reads_as(before, given) { is_genotype(before, given) }
   } by {
-    prove before + after == before
     prove every at in 0..given.size { given[at].locus() == genes[at].locus() } by {
       word_has_one_locus(words(before)[at], given[at], genes[at])
     }
@@ -35,11 +34,11 @@ pub proof fn has_no_mistake(before: [u8], after: [u8], genes: [Gene], problem: P
       }
     }
   } by {
-    prove before[..start] + (before[start..] + after) == before + after
     next_word_has_no_mistake(before[..start], given, before[start..], after, genes, problem)
   }
 }
 
+// The word that follows `done` spells the genotype's next gene, whose locus is a new one.
 proof fn next_word_has_no_mistake(
   done: [u8],
   given: [Gene],
@@ -57,14 +56,11 @@ proof fn next_word_has_no_mistake(
     end = rest.find_where(byte => is_separator(byte)) else rest.size
     prove rest == rest[..end] + rest[end..]
     words_around(done, rest[..end], rest[end..])
-    prove done + rest == done + rest[..end] + rest[end..]
     prove given.size < genes.size and words(done + rest)[given.size] == rest[..end]
     prove every at in 0..given.size { given[at].locus() == genes[at].locus() } by {
-      prove words(done + rest)[at] == words(done)[at]
       word_has_one_locus(words(done)[at], given[at], genes[at])
     }
 
-    prove not has_locus(given, genes[given.size].locus())
     gene_has_no_mistake(before, after, given, problem, rest[..end], rest[end..], genes[given.size])
   }
 }
@@ -77,18 +73,15 @@ proof fn words_around(done: [u8], word: [u8], rest: [u8]) {
   claim (words(done) + [word]).is_prefix_of(words(done + word + rest))
 
   grammar.word_is_added(done, word)
-  if rest.size > 0 {
-    grammar.separator_divides(done + word, rest[0], rest[1..])
-    prove done + word + rest == done + word + [rest[0]] + rest[1..]
-  }
+  if rest.size > 0 { grammar.separator_divides(done + word, rest[0], rest[1..]) }
 }
 
 proof fn word_has_one_locus(word: [u8], one: Gene, other: Gene) {
   require spells(word, one), spells(word, other)
   claim one.locus() == other.locus()
 
-  spelled_from_the_front(one.first)
-  spelled_from_the_front(other.first)
+  first_and_others(one.first)
+  first_and_others(other.first)
   initial_gives_the_locus(one.first[0], other.first[0])
 }
 
@@ -97,6 +90,7 @@ proof fn initial_gives_the_locus(one: Allele, other: Allele) {
   claim if one.symbol[0] == other.symbol[0] { one.locus == other.locus }
 }
 
+// Wherever a good word is cut into `before` and `after`, no problem fits there.
 proof fn gene_has_no_mistake(
   before: [u8],
   after: [u8],
@@ -119,7 +113,6 @@ proof fn gene_has_no_mistake(
       gene_has_one_end(before, after, other, word, rest, gene)
     }
   } else if before == "" {
-    prove after == word + rest
     start_is_good(word, rest, gene, given, problem)
   } else {
     prove every first: Choice {
@@ -128,11 +121,9 @@ proof fn gene_has_no_mistake(
       }
     } by {
       if word == spelled(gene.first) + "/" + spelled(gene.second) {
-        prove before + after == spelled(gene.first) + ("/" + (spelled(gene.second) + rest))
         slashed_gene_is_good(before, after, first, problem, gene, rest)
       } else if mistakes.is_past_first_choice(before, after, first, problem) {
         tail = (before + after)[spelled(first).size..]
-        prove before + after == spelled(first) + tail and is_end_of_symbol(tail)
         choice_starts_with_its_symbol(first, tail)
         pair_is_one_symbol(word, rest, gene)
       }
@@ -144,7 +135,7 @@ proof fn start_is_good(word: [u8], rest: [u8], gene: Gene, given: [Gene], proble
   require spells(word, gene), is_end_of_word(rest), not has_locus(given, gene.locus())
   claim not mistakes.is_bad_start(word + rest, given, problem)
 
-  spelled_from_the_front(gene.first)
+  first_and_others(gene.first)
   prove every allele: Allele {
     if symbol_at(word + rest).starts_with(allele.symbol) { allele.locus == gene.locus() }
   } by {
@@ -152,7 +143,6 @@ proof fn start_is_good(word: [u8], rest: [u8], gene: Gene, given: [Gene], proble
   }
 
   if word == spelled(gene.first) + "/" + spelled(gene.second) {
-    prove word + rest == spelled(gene.first) + ("/" + spelled(gene.second) + rest)
     choice_starts_with_its_symbol(gene.first, "/" + spelled(gene.second) + rest)
   } else {
     pair_is_one_symbol(word, rest, gene)
@@ -197,6 +187,7 @@ proof fn slashed_gene_is_good(
   }
 }
 
+// Two genes that are spelled from the same place end at the same place.
 proof fn gene_has_one_end(
   word: [u8],
   rest: [u8],
@@ -221,7 +212,6 @@ proof fn gene_has_one_end(
   }
 
   if other_has_slash {
-    prove other_word + other_rest == spelled(other.first) + other_tail
     choice_starts_with_its_symbol(other.first, other_tail)
   } else {
     pair_is_one_symbol(other_word, other_rest, other)
@@ -233,28 +223,13 @@ proof fn gene_has_one_end(
   }
 }
 
+// A pair with no slash can't be mistaken for a single allele.
 proof fn pair_is_one_symbol(word: [u8], rest: [u8], gene: Gene) {
   require spells(word, gene),
     word != spelled(gene.first) + "/" + spelled(gene.second),
     is_end_of_symbol(rest)
   claim symbol_at(word + rest) == word
   claim every allele: Allele { word != allele.symbol }
-
-  prove word == gene.first[0].symbol.bytes + gene.second[0].symbol.bytes
-
-  pair_is_no_allele(gene.first[0], gene.second[0])
-  symbol_is_letters(gene.first[0])
-  symbol_is_letters(gene.second[0])
-  symbol_ends(word, rest)
-}
-
-proof fn pair_is_no_allele(first: Allele, second: Allele) {
-  require first.locus == second.locus
-  claim every allele: Allele { first.symbol.bytes + second.symbol.bytes != allele.symbol }
-}
-
-proof fn symbol_is_letters(allele: Allele) {
-  claim every byte in allele.symbol.bytes { is_in_symbol(byte) }
 }
 
 proof fn symbol_ends(symbol: [u8], rest: [u8]) {
@@ -262,33 +237,13 @@ proof fn symbol_ends(symbol: [u8], rest: [u8]) {
   claim symbol_at(symbol + rest) == symbol
 }
 
-spec fn with_bars(alleles: [Allele]) -> [u8] {
-  alleles.flat_map(allele => "|" + allele.symbol.bytes)
-}
-
-proof fn spelled_from_the_front(alleles: [Allele]) {
-  require alleles.size > 0
-  decreases alleles.size
-  claim spelled(alleles) == alleles[0].symbol.bytes + with_bars(alleles[1..])
-
-  if alleles.size > 1 {
-    spelled_from_the_front(alleles[..alleles.size - 1])
-    prove alleles[1..] == alleles[..alleles.size - 1][1..] + [alleles[alleles.size - 1]]
-  }
-}
-
 proof fn choice_starts_with_its_symbol(alleles: [Allele], rest: [u8]) {
   require alleles.size > 0, is_end_of_symbol(rest)
   claim symbol_at(spelled(alleles) + rest) == alleles[0].symbol
 
-  spelled_from_the_front(alleles)
-  symbol_is_letters(alleles[0])
-  if alleles.size > 1 {
-    prove with_bars(alleles[1..]) == "|" + alleles[1].symbol.bytes + with_bars(alleles[2..])
-  }
-
-  symbol_ends(alleles[0].symbol, with_bars(alleles[1..]) + rest)
-  prove spelled(alleles) + rest == alleles[0].symbol.bytes + (with_bars(alleles[1..]) + rest)
+  first_and_others(alleles)
+  others = if alleles.size == 1 { "" } else { "|" + spelled(alleles[1..]) }
+  symbol_ends(alleles[0].symbol, others + rest)
 }
 
 // Some alleles that a whole choice starts with are its first ones.
@@ -302,26 +257,19 @@ proof fn choice_starts_one_way(some_of: [Allele], after: [u8], whole: [Allele], 
 
   choice_starts_with_its_symbol(some_of, after)
   choice_starts_with_its_symbol(whole, rest)
-  prove some_of[0] == whole[0]
   first_and_others(some_of)
   first_and_others(whole)
   if some_of.size > 1 {
     prove whole.size > 1
-    prove spelled(some_of[1..]) + after == spelled(whole[1..]) + rest
     choice_starts_one_way(some_of[1..], after, whole[1..], rest)
-    if some_of.size < whole.size {
-      prove whole[1..][some_of.size - 1..] == whole[some_of.size..]
-    }
   }
 }
 
+// `spelled` leaves off the last allele, and these proofs need to leave off the first.
 proof fn first_and_others(alleles: [Allele]) {
   require alleles.size > 0
   claim spelled(alleles)
     == alleles[0].symbol.bytes + if alleles.size == 1 { "" } else { "|" + spelled(alleles[1..]) }
-
-  spelled_from_the_front(alleles)
-  if alleles.size > 1 { spelled_from_the_front(alleles[1..]) }
 }
 
 proof fn choice_has_one_end(one: Choice, after: [u8], other: Choice, rest: [u8]) {
