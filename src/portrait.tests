@@ -50,3 +50,37 @@ test "stripes and patches leave much of the fur showing, and a double merle's le
   expect 15 < share_covered(at => patch(at, seed, false)) < 60
   expect 1 < share_covered(at => patch(at, seed, true)) < 25
 }
+
+test "each part is painted in its own color, and the points lie over the patches" {
+  text = paint(
+    Palette {
+      fur: shading.srgb(0x111111),
+      dark_tips: shading.srgb(0x222222),
+      stripes: shading.srgb(0x333333),
+      patches: Patches { color: shading.srgb(0x444444), is_sparse: false },
+      points: shading.srgb(0x555555),
+      point_stripes: shading.srgb(0x666666),
+      mask: shading.srgb(0x777777),
+      nose: shading.srgb(0x888888),
+      eyes: shading.srgb(0x999999),
+    },
+    0,
+  )
+    .xml()
+    .replace("\"", "'")
+
+  from_the_bottom = [
+    "'#dog' fill='#111111'",
+    "'#dark-tips' fill='#222222'",
+    "'#stripes' fill='#333333'",
+    "'merle' fill='#444444'",
+    "'#points' fill='#555555'",
+    "'url(#on-points)'><use href='#stripes' fill='#666666'",
+    "'#mask' fill='#777777'",
+    "'#nose' fill='#888888'",
+    "fill='#999999'><use href='#eye'",
+  ]
+
+  places = from_the_bottom.filter_map(part => text.find_bytes(part))
+  expect places.size == from_the_bottom.size and places.is_sorted()
+}

@@ -23,6 +23,7 @@ AREAS = {
     "chest": (81, 193, 16, 8),
     "throat": (112, 198, 8, 10),
     "muzzle": (93, 135, 4, 6),
+    "ear": (38, 86, 12, 30),
     "forehead": (86, 46, 60, 22),
     "corner": (10, 10, 20, 20),
     "foot": (4, 300, 224, 22),
@@ -136,6 +137,10 @@ for name, card in by_name.items():
     if "brindle points" in name:
         assert 0.1 < share(card, "chest", is_tan) < 0.9, name
 
+    # A sable's ears have dark tips.
+    if "sable" in name and "merle" not in name and "brindle" not in name:
+        assert sum(median(card, "ear")) < sum(median(card, "throat")) - 60, name
+
     # A mask darkens the muzzle of the same coat.
     if "mask" in name and "merle" not in name and "brindle" not in name:
         bare = by_name[re.sub(" (with|and) a mask", "", name)]
@@ -147,9 +152,13 @@ for name, card in by_name.items():
         pairs = zip(colors(card, "forehead"), colors(plain, "forehead"))
         assert all(distance(one, other) < 8 for one, other in pairs), name
 
-# A solid dog has its pigment's color all over, and its merle has both that and a paler one.
+# A solid dog has its pigment's color all over. Its merle has patches of that color, and its double
+# merle has fewer.
 for solid, merle in [("black", "blue"), ("liver", "liver"), ("blue", "slate"), ("lilac", "lilac")]:
     fur = median(by_name[solid], "chest")
     assert pigment(fur) == solid and distance(median(by_name[solid], "throat"), fur) < 12, solid
-    dark = share(by_name[f"{merle} merle"], "forehead", lambda color: distance(color, fur) < 30)
-    assert 0.05 < dark < 0.9, merle
+    single, double = (
+        share(by_name[name], "forehead", lambda color: distance(color, fur) < 30)
+        for name in [f"{merle} merle", f"double {merle} merle"]
+    )
+    assert 0.05 < single < 0.9 and double < single, merle
