@@ -48,6 +48,7 @@ fn main() -> u8 {
   }
 
   claim never uses files except [io.save_or_print]
+  claim never uses io.with_stdout except [print_list, io.save_or_print]
 
   // What's printed and drawn is the litter of the parents that were typed.
   claim before print_list(outcomes, _) {

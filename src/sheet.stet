@@ -12,7 +12,11 @@ import ./portrait
 const name_width = 26
 
 // `captions` are lines of text for the top of the picture.
-pub fn svg(outcomes: [Outcome], captions: [Text]) -> Text { drawing(outcomes, captions).xml() }
+pub fn svg(outcomes: [Outcome], captions: [Text]) -> Text {
+  claim result == drawing(outcomes, captions).xml()
+
+  drawing(outcomes, captions).xml()
+}
 
 fn drawing(outcomes: [Outcome], captions: [Text]) -> Html {
   // Every outcome's card is in the picture, at the place that the layout gives it.
