@@ -18,6 +18,8 @@
 4. Merle patches appear only on a puppy that carries merle.
 5. Every double merle has a health warning, in the list and in the picture.
 6. A genotype that I mistype is rejected with the position of my mistake, and is never guessed at.
+7. A card shows the colors and markings that its name speaks of, and nothing covers its name or its
+   warning.
 
 ## Other rules that a user would notice
 - Puppies with the same coat and the same number of merle alleles are one outcome, whatever else

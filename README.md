@@ -37,19 +37,48 @@ alternatives: `B/B|b` is one `B`, and one that's either `B` or `b`. Anything els
 position.
 
 ## What's proved, and what's tested
-Proved, for any run that finishes:
-- The chances of any two parents' outcomes add up to exactly one, and reducing a chance to a
-  fraction rounds nothing.
-- Parents with no merle allele, even in an either-or, have no merle outcome.
-- A puppy is classed as red just when it has two `e` alleles, and is then given no dark markings.
-  Brown and dilute decide the pigment of every coat, red or not.
-- A puppy is given merle patches just when it has an `M` and isn't red, and the code that draws
-  patches doesn't run for a portrait that was given none.
-- A puppy is marked for the health warning just when it has two `M` alleles.
+The proofs cover any run that finishes. They don't rule out a crash.
 
-Only tested:
-- That each chance is the right one and no outcome is missing, against Punnett squares on generated
-  parents.
-- Reading genotypes, and the positions of mistakes.
-- The names, the shades of fur and nose, and that the list and the picture show the right warning
-  and markings, on all 168 possible coats.
+### Reading a genotype
+Proved:
+- An accepted genotype is read as just the alleles that were typed, with each locus given once.
+- A valid genotype is never rejected.
+- A rejection has the position of the first mistake, and the kind of mistake that's there.
+- Nothing is listed or saved unless both genotypes were accepted.
+
+The proofs take the table of alleles and their symbols as given. That table is only tested, and so
+is printing a rejection, with its message and the caret under the mistake.
+
+### The litter
+Proved:
+- Each coat's chance is the one that Mendel's laws give, with an either-or shared evenly. The
+  chances add up to exactly one, and reducing one to a fraction rounds nothing.
+- Every coat that a puppy may have is an outcome just once, and no other coat is. The likeliest
+  come first.
+- A puppy's coat follows the order of dominance above. It's red just when it has two `e` alleles,
+  and is then given no dark markings. Brown and dilute decide the pigment of every coat, red or not.
+- A puppy is marked for the health warning just when it has two `M` alleles.
+- Two `e/e` parents have only red puppies, and every puppy of two `M/M` parents is marked.
+- If both parents may have `M`, even in an either-or, some outcome is marked. If neither may, no
+  outcome is a merle.
+
+The laws are written out in src/mendel.stet, and dominance in `by_dominance` in src/coat.stet. As a
+check on both, crosses are also tested against Punnett squares.
+
+### The list and the picture
+Proved:
+- The list and the picture are made from the litter of the parents that were typed.
+- Each outcome has a printed line that ends with its name, and then the warning just when it's a
+  double merle.
+- Each outcome has a card, and a double merle's card has the text of the warning.
+- The places that the cards are given don't overlap, are on the sheet, and are below the captions.
+- Patches are drawn on a card just when the puppy has an `M` and isn't red.
+
+The picture's proofs stop at its markup, before that's turned into a file. These are only tested:
+- How the chances are written on the lines and cards, the percentages, the order of ties, and the
+  notes and captions.
+- The names and the colors, on all 168 possible coats, and that no other card has a warning.
+- That the saved file holds the picture, that each shape it refers to exists, and that the sheet and
+  the cards are drawn at the sizes that the places assume.
+- What a reader sees. test/picture.py has Chromium draw all 168 cards, and looks at their noses,
+  markings, labels and warnings. It's skipped on a machine that has no Chromium.
