@@ -54,9 +54,7 @@ proof fn next_word_has_no_mistake(
     rest = before + after
     prove not is_end_of_word(rest)
     end = rest.find_where(byte => is_separator(byte)) else rest.size
-    prove rest == rest[..end] + rest[end..]
     words_around(done, rest[..end], rest[end..])
-    prove given.size < genes.size and words(done + rest)[given.size] == rest[..end]
     prove every at in 0..given.size { given[at].locus() == genes[at].locus() } by {
       word_has_one_locus(words(done)[at], given[at], genes[at])
     }
@@ -123,8 +121,6 @@ proof fn gene_has_no_mistake(
       if word == spelled(gene.first) + "/" + spelled(gene.second) {
         slashed_gene_is_good(before, after, first, problem, gene, rest)
       } else if mistakes.is_past_first_choice(before, after, first, problem) {
-        tail = (before + after)[spelled(first).size..]
-        choice_starts_with_its_symbol(first, tail)
         pair_is_one_symbol(word, rest, gene)
       }
     }
@@ -147,7 +143,6 @@ proof fn start_is_good(word: [u8], rest: [u8], gene: Gene, given: [Gene], proble
   } else {
     pair_is_one_symbol(word, rest, gene)
     prove word == gene.first[0].symbol.bytes + gene.second[0].symbol.bytes
-    prove mistakes.is_joined_pair(word + rest, gene.first[0])
   }
 }
 
