@@ -64,11 +64,7 @@ test "a locus that's left out isn't guessed" {
   expect rejection("Ee Bb Dd kyky atat") == "19: the merle locus (M, m) is missing"
 }
 
-test "a typo is either rejected within its gene, or read just as it was typed" (
-  place: u8,
-  typo: Char,
-) {
-  at = Int(place) % plain.size
+fn expect_typo_is_never_guessed(at: Int, typo: Char) {
   text = "{plain[..at]}{typo}{plain[at + 1..]}"
   parent = parse(text) catch e {
     start_of_gene = (plain[..at].find_last(' ') else -1) + 1
@@ -77,5 +73,20 @@ test "a typo is either rejected within its gene, or read just as it was typed" (
     return
   }
 
-  expect written(parent) == text.split_in(separators).filter(word => word != "").join(" ")
+  // An m in place of the first slash makes another valid pair, which is written with its slash.
+  words = text.split_in(separators).filter(word => word != "")
+  expect written(parent) == words.join(" ").replace("Eme ", "Em/e ")
+}
+
+test "a typo is either rejected within its gene, or read just as it was typed" (
+  place: u8,
+  typo: Char,
+) {
+  expect_typo_is_never_guessed(Int(place) % plain.size, typo)
+}
+
+test "no ASCII typo in any place is guessed at" {
+  for at in 0..plain.size {
+    for byte in 0..128 { expect_typo_is_never_guessed(at, Char(u8(byte))) }
+  }
 }
