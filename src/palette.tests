@@ -131,3 +131,17 @@ test "just the merles with patches have blue eyes, and a double merle's patches 
     if palette.patches is some(patches) { expect patches.is_sparse == (coat.merle is :double) }
   }
 }
+
+test "a brindle merle's patches are darker than its stripes" {
+  markings = Markings { agouti: :wolf_sable, has_brindle: true, has_mask: false }
+  palette = of(Coat { pigment: :lilac, pattern: :agouti(markings), merle: :single })
+  (some(patches), some(stripes)) = (palette.patches, palette.stripes) else panic("it lacks one")
+  expect brightness(patches.color) + 20 < brightness(stripes)
+}
+
+test "a double merle's brindle points have stripes that are darker than the tan" {
+  markings = Markings { agouti: :tan_points, has_brindle: true, has_mask: false }
+  palette = of(Coat { pigment: :lilac, pattern: :agouti(markings), merle: :double })
+  (some(stripes), some(points)) = (palette.point_stripes, palette.points) else panic("it lacks one")
+  expect brightness(stripes) + 20 < brightness(points)
+}
