@@ -145,3 +145,20 @@ test "a double merle's brindle points have stripes that are darker than the tan"
   (some(stripes), some(points)) = (palette.point_stripes, palette.points) else panic("it lacks one")
   expect brightness(stripes) + 20 < brightness(points)
 }
+
+// Expects a marking to stand out from each color under it, if the coat has both.
+fn expect_darker(marking: Rgb?, beneath: [Rgb?]) {
+  some(color) = marking else return
+  for under in beneath.filter_map(it => it) { expect brightness(color) + 20 < brightness(under) }
+}
+
+test "on every coat, each dark marking is clearly darker than what it's painted on" {
+  for coat in samples.all_coats() {
+    palette = of(coat)
+    expect_darker(palette.dark_tips, [palette.fur])
+    expect_darker(palette.stripes, [palette.fur])
+    expect_darker(palette.patches?.color, [palette.fur, palette.dark_tips, palette.stripes])
+    expect_darker(palette.point_stripes, [palette.points])
+    expect_darker(palette.mask, [palette.points else palette.fur])
+  }
+}

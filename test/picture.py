@@ -29,17 +29,40 @@ AREAS = {
     "foot": (4, 300, 224, 22),
 }
 
+# The shapes that are painted for each word of a name. The picture is also drawn without each, to
+# see what difference it makes.
+MARKINGS = {
+    "merle": ".merle path:last-child",
+    "brindle": "use[href='#stripes']",
+    "points": "use[href='#points']",
+    "mask": "use[href='#mask']",
+}
+
 SCRIPT = """
 const svg = document.querySelector("svg"), origin = svg.getBoundingClientRect()
 const box = element => {
   const { left, top, right, bottom } = element.getBoundingClientRect()
   return [left - origin.left, top - origin.top, right - origin.left, bottom - origin.top]
 }
-const image = document.querySelector("img")
-onload = () => {
+const draw = image => {
   const canvas = new OffscreenCanvas(image.width, image.height)
   const pen = canvas.getContext("2d", { willReadFrequently: true })
   pen.drawImage(image, 0, 0)
+  return pen
+}
+// How many of a portrait's pixels differ at all, and how many are clearly lighter or darker.
+const difference = (pens, x, y) => {
+  const [one, other] = pens.map(pen => pen.getImageData(x + 16, y + 12, 200, 200).data)
+  let changed = 0, clear = 0
+  for (let at = 0; at < one.length; at += 4) {
+    const steps = [0, 1, 2].map(channel => one[at + channel] - other[at + channel])
+    changed += steps.some(step => step != 0)
+    clear += Math.abs(steps[0] + steps[1] + steps[2]) / 3 > 12
+  }
+  return { changed, clear }
+}
+onload = () => {
+  const [pen, ...without] = [...document.images].map(draw)
   const cards = [...svg.querySelectorAll(".outcome")].map(card => {
     const { e: x, f: y } = card.transform.baseVal[0].matrix
     const pixels = ([left, top, width, height]) =>
@@ -48,6 +71,7 @@ onload = () => {
       frame: box(card.querySelector("rect")),
       labels: [...card.querySelectorAll("text")].map(text => [text.textContent, box(text)]),
       areas: Object.fromEntries(Object.entries(AREAS).map(([name, area]) => [name, pixels(area)])),
+      markings: without.map(other => difference([pen, other], x, y)),
     }
   })
   document.body.textContent = JSON.stringify(cards)
@@ -57,6 +81,11 @@ onload = () => {
 picture = open("litter.svg").read()
 with open("page.html", "w") as page:
     page.write(f"<body style='visibility: hidden'>{picture}<img src='litter.svg'>")
+    for word, shapes in MARKINGS.items():
+        with open(f"no-{word}.svg", "w") as variant:
+            style = f"<style>.outcome {shapes} {{ display: none }}</style>"
+            variant.write(picture.replace("<defs>", style + "<defs>"))
+        page.write(f"<img src='no-{word}.svg'>")
     page.write(f"<script>const AREAS = {json.dumps(AREAS)};{SCRIPT}</script>")
 
 flags = ["--headless", "--no-sandbox", "--allow-file-access-from-files", "--user-data-dir=profile"]
@@ -130,6 +159,13 @@ for name, card in by_name.items():
     assert all(color == backdrop for color in colors(card, "corner")), name
 
     assert pigment(median(card, "nose")) == pigment_in(name), name
+
+    # Each marking in the name can be seen, and most of a merle's patches stand out.
+    markings = dict(zip(MARKINGS, card["markings"]))
+    for word, pixels in markings.items():
+        if word in name and "hidden" not in name:
+            assert pixels["clear"] > 300, (name, word, pixels)
+    assert markings["merle"]["clear"] >= 0.7 * markings["merle"]["changed"], (name, markings)
 
     if "tan points" in name:
         assert is_tan(median(card, "chest")), name
