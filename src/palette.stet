@@ -93,24 +93,29 @@ fn Palette.add_markings(edit self, markings: Markings, shades: Shades) {
   if markings.has_mask { @mask = shades.dark }
 }
 
-// Merle fades the fur, and leaves patches at full strength. Two copies fade it almost to white.
+// Merle fades the fur, with its tips and stripes, and leaves patches at full strength. What's
+// painted over the patches keeps its color.
 fn Palette.add_merle(edit self, coat: Coat, shades: Shades) {
-  @patches = Patches { color: shades.dark.mix(@fur, 0.12), is_sparse: coat.merle is :double }
+  @patches = Patches { color: shades.dark, is_sparse: coat.merle is :double }
   @eyes = ice_blue
-  if coat.merle is :single {
-    // One copy hardly touches a sable's tan.
-    is_sable = coat.pattern is :agouti(markings) and markings.agouti is :sable | :wolf_sable
-    @fur = if is_sable { @fur.mix(straw, 0.3) } else { @fur.mix(shades.marbled, 0.9) }
-  } else {
-    @fur = @fur.mix(milk, 0.93)
-    @dark_tips = @dark_tips.map(faded)
-    @stripes = @stripes.map(faded)
-    @point_stripes = @point_stripes.map(faded)
-    @mask = @mask.map(faded)
-  }
+  @fur = merled_fur(@fur, coat, shades)
+
+  // About halfway, so that they show on the fur, and the patches show on them.
+  faded = shades.dark.mix(@fur, 0.45)
+  @dark_tips = @dark_tips.map(_ => faded)
+  @stripes = @stripes.map(_ => faded)
 }
 
-fn faded(color: Rgb) -> Rgb { color.mix(milk, 0.3) }
+// Two copies fade any fur almost to white, and one hardly touches a sable's tan.
+fn merled_fur(fur: Rgb, coat: Coat, shades: Shades) -> Rgb {
+  if coat.merle is :double { return fur.mix(milk, 0.93) }
+
+  match coat.pattern {
+    :agouti(Markings { agouti: :sable, .. }) => fur.mix(straw, 0.3)
+    :agouti(Markings { agouti: :wolf_sable, .. }) => fur.mix(milk, 0.25)
+    else => fur.mix(shades.marbled, 0.9)
+  }
+}
 
 // As CSS writes it, such as #b4571f.
 pub fn hex(color: Rgb) -> Text {

@@ -84,14 +84,10 @@ test "black is painted black, liver brown, blue a blue gray, and lilac a warm gr
       expect color_word(palette.fur) == expected
     }
 
-    if coat.pattern is :solid and palette.patches is some(patches) {
-      expect color_word(patches.color) == expected
-    }
-
-    for marking in [palette.stripes, palette.point_stripes, palette.mask] {
-      if coat.merle is not :double and marking is some(color) {
-        expect color_word(color) == expected
-      }
+    // Merle fades the stripes that lie under its patches.
+    stripes: Rgb? = if coat.merle is :absent { palette.stripes } else { none }
+    for marking in [palette.patches?.color, stripes, palette.point_stripes, palette.mask] {
+      if marking is some(color) { expect color_word(color) == expected }
     }
   }
 }
