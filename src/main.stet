@@ -27,6 +27,7 @@ Options is cli.Cli {
 // Returns none after printing what's wrong.
 fn read_parent(whose: Str, typed: Str) -> Parent? {
   claim if result is some(parent) { notation.parse(typed) returns parsed and parsed == parent }
+  claim if notation.parse(typed) succeeds { result is not none }
 
   notation.parse(typed) catch mistake {
     io.print_error("coats: {report.rejection(whose, typed, mistake)}")
@@ -48,7 +49,7 @@ fn main() -> u8 {
   }
 
   claim never uses files except [io.save_or_print]
-  claim never uses io.with_stdout except [print_list, io.save_or_print]
+  claim never uses Stdout except [print_list, io.save_or_print, cli.read, cli.report]
 
   // What's printed and drawn is the litter of the parents that were typed.
   claim before print_list(outcomes, _) {
@@ -61,6 +62,12 @@ fn main() -> u8 {
 
   // It only reports success once the list is printed and the picture is saved.
   claim if result == 0 { print_list returned _ and io.save_or_print returned _ }
+
+  // Two valid genotypes are never turned away: it succeeds unless printing or saving fails.
+  claim not (any cli.read<Options>(_, _, _, _, _) returned options { are_valid(options) })
+    or result == 0
+    or print_list failed _
+    or io.save_or_print failed _
 
   options = cli.read<Options>("coats") catch e { return cli.report(e) }
   (some(mother), some(father)) = (
