@@ -72,7 +72,8 @@ Proved:
   double merle.
 - Each outcome has a card, and a double merle's card has the text of the warning.
 - The places that the cards are given don't overlap, are on the sheet, and are below the captions.
-- Patches are drawn on a card just when the puppy has an `M` and isn't red.
+- The code that paints patches runs for a card just when the puppy has an `M` and isn't red, and that
+  card then has a layer for them. The shapes in that layer are only tested.
 
 The picture's proofs stop at its markup, before that's turned into a file. These are only tested:
 - How the chances are written on the lines and cards, the percentages, the order of ties, and the

@@ -28,21 +28,22 @@ pub fn definitions() -> Html {
 // The seed decides where any merle patches fall.
 pub fn paint(palette: Palette, seed: u32) -> Html {
   claim if palette.patches is none { patches_layer never called }
+  claim if palette.patches is not none { has_patches(result) }
 
-  var layers = List<Html>()
+  var layers: Html = ""
   if palette.dark_tips is some(color) {
-    layers.push("<use href='#dark-tips' fill='{hex(color)}' filter='url(#soft)' opacity='.8'/>")
+    layers.add("<use href='#dark-tips' fill='{hex(color)}' filter='url(#soft)' opacity='.8'/>")
   }
 
-  if palette.stripes is some(color) { layers.push(stripes_layer(color)) }
-  if palette.patches is some(patches) { layers.push(patches_layer(patches, seed)) }
-  if palette.points is some(color) { layers.push("<use href='#points' fill='{hex(color)}'/>") }
+  if palette.stripes is some(color) { layers.add(stripes_layer(color)) }
+  if palette.patches is some(patches) { layers.add(patches_layer(patches, seed)) }
+  if palette.points is some(color) { layers.add("<use href='#points' fill='{hex(color)}'/>") }
   if palette.point_stripes is some(color) {
-    layers.push("<g clip-path='url(#on-points)'>{stripes_layer(color)}</g>")
+    layers.add("<g clip-path='url(#on-points)'>{stripes_layer(color)}</g>")
   }
 
   if palette.mask is some(color) {
-    layers.push("<use href='#mask' fill='{hex(color)}' filter='url(#soft)'/>")
+    layers.add("<use href='#mask' fill='{hex(color)}' filter='url(#soft)'/>")
   }
 
   """
@@ -53,10 +54,17 @@ pub fn paint(palette: Palette, seed: u32) -> Html {
     """
 }
 
+// Whether a drawing has the group that holds a merle's patches.
+pub spec fn has_patches(drawing: Html) -> Bool {
+  drawing.text().contains("<g class='merle' fill='")
+}
+
 fn stripes_layer(color: Rgb) -> Html { "<use href='#stripes' fill='{hex(color)}' opacity='.8'/>" }
 
 // Patches at full strength, over half-faded ones that fall elsewhere.
 fn patches_layer(patches: Patches, seed: u32) -> Html {
+  claim has_patches(result)
+
   color = hex(patches.color)
   faint = shape(at => patch(at, 2 * Int(seed), patches.is_sparse))
   strong = shape(at => patch(at, 2 * Int(seed) + 1, patches.is_sparse))

@@ -74,6 +74,9 @@ fn card(outcome: Outcome) -> Html {
   claim (portrait.patches_layer called)
     == (outcome.coat.merle is not :absent and outcome.coat.pattern is not :red)
 
+  // Once they're drawn, they aren't left off the card.
+  claim if portrait.patches_layer called { portrait.has_patches(result) }
+
   // A double merle's card has the warning.
   claim if outcome.coat.merle is :double {
     result.text().contains("Health warning: may be deaf or blind")
