@@ -54,7 +54,7 @@ pub fn notes(outcomes: [Outcome], mother: Parent, father: Parent) -> List<Text> 
 
 // Says what's wrong, and points at it in what was typed.
 pub fn rejection(whose: Str, typed: Str, mistake: Mistake) -> Text {
-  // Each character takes one column, so that the caret remarks up.
+  // Each character takes one column, so that the caret lines up.
   echo = printf.replace_control_chars(typed.split_in(ascii_set("\t\r\n")).join(" "))
   var text = """
     {whose}'s genotype, position {mistake.position}: {mistake.problem.message()}
