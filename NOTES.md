@@ -9,6 +9,11 @@
   outcome of its own, named "hidden merle", and a hidden double merle still has the warning.
 - **Which alleles are "usual"?** The sixteen in README.md. Rarer ones, such as grizzle, cocoa and
   the lengths of merle, are rejected as unknown.
+- **Should `--out` refuse a name that isn't for an SVG?** `--out litter.png` saves SVG under that
+  name, which a viewer that goes by the name won't open. It could be refused instead.
+- **May the picture replace a file without asking?** Each run replaces litter.svg, so the last
+  cross's picture is lost, and if that name is a link, the file that it leads to is replaced. It
+  could pick a free name instead.
 
 ## Rules that must always hold
 1. The chances are exact fractions, and they add up to one.
@@ -35,7 +40,7 @@
 - The first mistake in each parent is reported, with exit code 2, and nothing is listed or saved.
 - An argument that starts with a dash is read as a genotype, unless it's one of the options. So `-o`
   needs a space before its file.
-- The picture replaces any file of its name. If it can't be saved, the list is still printed, and
-  the exit code is 1.
+- If the picture can't be saved, the list is still printed, any earlier picture is left as it was,
+  and the exit code is 1. If the list can't be printed, no picture is saved.
 - A portrait is an illustration: every patched merle has blue eyes, and a coat always gets the same
-  patches.
+  patches. Merle fades the fur and its stripes, but not the points, their stripes or a mask.

@@ -42,8 +42,9 @@ The proofs cover any run that finishes. They don't rule out a crash.
 ### Reading a genotype
 Proved:
 - An accepted genotype is read as just the alleles that were typed, with each locus given once.
-- A valid genotype is never rejected.
-- A rejection has the position of the first mistake, and the kind of mistake that's there.
+- A valid genotype is never rejected. Given two, the command succeeds unless printing or saving fails.
+- A rejection has the position of the first mistake, and the kind of mistake that's there. A bad pair
+  with no slash, such as `Bx`, counts as one unknown allele.
 - Nothing is listed or saved unless both genotypes were accepted.
 
 The proofs take the table of alleles and their symbols as given. That table is only tested, and so
@@ -79,7 +80,9 @@ The picture's proofs stop at its markup, before that's turned into a file. These
 - How the chances are written on the lines and cards, the percentages, the order of ties, and the
   notes and captions.
 - The names and the colors, on all 168 possible coats, and that no other card has a warning.
+- That each dark marking is clearly darker than what it's painted on.
 - That the saved file holds the picture, that each shape it refers to exists, and that the sheet and
   the cards are drawn at the sizes that the places assume.
 - What a reader sees. test/picture.py has Chromium draw all 168 cards, and looks at their noses,
-  markings, labels and warnings. It's skipped on a machine that has no Chromium.
+  markings, labels and warnings. It draws them again without each marking, to check that every one
+  that a card names can be seen. It's skipped on a machine that has no Chromium.
