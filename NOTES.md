@@ -1,19 +1,7 @@
 # Notes
 
 ## Open questions about the spec
-- **How likely is each side of an either-or?** The spec only says that the outcomes "split
-  accordingly". Each alternative counts as equally likely, and independent of the others, so
-  `B/B|b` passes on `b` one time in four. The list says so whenever an either-or was typed.
-- **Does a recessive red puppy show merle?** The spec says that red "masks other loci", and real
-  merle only marks dark pigment. So it's painted plain red, even as a double merle. It's still an
-  outcome of its own, named "hidden merle", and a hidden double merle still has the warning.
-- **Which alleles are "usual"?** The sixteen in README.md. Rarer ones, such as grizzle, cocoa and
-  the lengths of merle, are rejected as unknown.
-- **Should `--out` refuse a name that isn't for an SVG?** `--out litter.png` saves SVG under that
-  name, which a viewer that goes by the name won't open. It could be refused instead.
-- **May the picture replace a file without asking?** Each run replaces litter.svg, so the last
-  cross's picture is lost, and if that name is a link, the file that it leads to is replaced. It
-  could pick a free name instead.
+None.
 
 ## Rules that must always hold
 1. The chances are exact fractions, and they add up to one.
@@ -27,6 +15,14 @@
    warning.
 
 ## Other rules that a user would notice
+- The alternatives of an either-or are equally likely, and independent of any other's, so `B/B|b`
+  passes on `b` one time in four. The list says so whenever an either-or was typed.
+- A recessive red hides merle and is painted plain, even as a double merle. It's still an outcome of
+  its own, named "hidden merle", and a hidden double merle keeps its warning.
+- There are sixteen alleles, which README.md lists. Any other, such as grizzle, cocoa or a length of
+  merle, is rejected as unknown.
+- A run replaces the SVG of that name without asking. If the name is a link, the file that it leads
+  to is replaced, whatever that file is called.
 - Puppies with the same coat and the same number of merle alleles are one outcome, whatever else
   they carry. Outcomes are listed likeliest first, and ties by name.
 - "Blue merle" is a black dog with merle, as breeders use it, so a dilute one is a "slate merle".

@@ -20,6 +20,8 @@ prints
 
 and saves litter.svg, which a browser can show. `--out FILE` gives the picture another name.
 
+A run replaces the SVG of that name without asking, even through a link.
+
 ## Typing a genotype
 Give all six loci, in any order, inside one pair of quotes. Capitals matter.
 

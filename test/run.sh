@@ -29,3 +29,10 @@ code=0
 test "$code" = 2
 test ! -s list
 grep -q "mother's genotype, position 7" error
+
+# A run replaces the picture of that name without asking, even through a link.
+black='EE BB DD KBKB aa mm'
+ln -s litter.svg link.svg
+"$PROGRAM" "$black" "$black" --out link.svg > list
+test -L link.svg
+test "$(grep -c "class='outcome'" litter.svg)" = 1
