@@ -151,3 +151,15 @@ test "a rejected genotype leaves the last picture alone" with scenarios {
     expect read_file("litter.svg") == "earlier"
   })
 }
+
+const wrong_ending =
+  "coats: --out: the picture is an SVG, so its name must end in .svg (see --help)\n"
+
+test "a photo isn't replaced by a picture that's saved under its name" with scenarios {
+  with_tool(() => {
+    write_file("bella.png", "a photo\n")
+    result = run_command("{black} {black} --out bella.png")
+    expect read_file("bella.png") == "a photo\n"
+    expect result == CommandResult { exit_code: 2, stderr: wrong_ending }
+  })
+}
