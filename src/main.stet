@@ -48,6 +48,12 @@ fn main() -> u8 {
     any cli.read<Options>(_, _, _, _, _) returned options { are_valid(options) }
   }
 
+  // The picture is only ever saved under a name that ends in .svg.
+  claim before io.save_or_print(out, _) { out is some(name) and is_svg_name(name.bytes) }
+
+  // A command that's refused lists nothing, and changes no file.
+  claim if result == 2 { print_list never called and io.save_or_print never called }
+
   claim never uses files except [io.save_or_print]
   claim never uses Stdout except [print_list, io.save_or_print, cli.read, cli.report]
 
@@ -88,6 +94,8 @@ fn main() -> u8 {
 
   io.report(0, "Saved the picture as {path}")
 }
+
+spec fn is_svg_name(name: [u8]) -> Bool { name is [.., '.', 's' | 'S', 'v' | 'V', 'g' | 'G'] }
 
 spec fn are_valid(options: Options) -> Bool {
   notation.parse(options.mother.text()) succeeds and notation.parse(options.father.text()) succeeds
