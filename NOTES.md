@@ -13,6 +13,8 @@ None.
 6. A genotype that I mistype is rejected with the position of my mistake, and is never guessed at.
 7. A card shows the colors and markings that its name speaks of, and nothing covers its name or its
    warning.
+8. The picture is only ever saved under a name that ends in `.svg`, and a refused command changes no
+   file.
 
 ## Other rules that a user would notice
 - The alternatives of an either-or are equally likely, and independent of any other's, so `B/B|b`
@@ -36,6 +38,8 @@ None.
 - The first mistake in each parent is reported, with exit code 2, and nothing is listed or saved.
 - An argument that starts with a dash is read as a genotype, unless it's one of the options. So `-o`
   needs a space before its file.
+- A picture's name that doesn't end in `.svg` is a wrong command line, with exit code 2, and the
+  ending is never added. If `--out` is repeated, each name must have it, and the last is used.
 - If the picture can't be saved, the list is still printed, any earlier picture is left as it was,
   and the exit code is 1. If the list can't be printed, no picture is saved.
 - A portrait is an illustration: every patched merle has blue eyes, and a coat always gets the same

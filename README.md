@@ -20,6 +20,7 @@ prints
 
 and saves litter.svg, which a browser can show. `--out FILE` gives the picture another name.
 
+The picture is an SVG, so its name must end in `.svg`, in any mix of capitals. Any other is refused.
 A run replaces the SVG of that name without asking, even through a link.
 
 ## Typing a genotype
@@ -44,13 +45,21 @@ The proofs cover any run that finishes. They don't rule out a crash.
 ### Reading a genotype
 Proved:
 - An accepted genotype is read as just the alleles that were typed, with each locus given once.
-- A valid genotype is never rejected. Given two, the command succeeds unless printing or saving fails.
+- A valid genotype is never rejected. Given two on a command line that's accepted, the command
+  succeeds unless printing or saving fails.
 - A rejection has the position of the first mistake, and the kind of mistake that's there. A bad pair
   with no slash, such as `Bx`, counts as one unknown allele.
 - Nothing is listed or saved unless both genotypes were accepted.
 
 The proofs take the table of alleles and their symbols as given. That table is only tested, and so
 is printing a rejection, with its message and the caret under the mistake.
+
+### The command line
+Proved:
+- The picture is only ever saved under a name that ends in `.svg`, and no other file is written.
+- A command that's refused, with exit code 2, lists nothing and changes no file.
+
+That a good name is accepted, and that a wrong one is refused with its message, are only tested.
 
 ### The litter
 Proved:

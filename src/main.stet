@@ -12,16 +12,41 @@ import ./sheet
 // A genotype has two alleles at each of six loci, as in "E/e B/b D/D ky/ky at/at M/m". The alleles
 // are Em E e, B b, D d, KB kbr ky, Ay aw at a, M m. Write one that you don't know as an either-or,
 // as in B/B|b.
+//
+// The picture is an SVG, so its name must end in .svg. It replaces any file of that name.
+// If --out is repeated, the last name is used.
 data Options {
   mother: cli.AnyText,  // her genotype, in quotes
   father: cli.AnyText,  // his genotype, in quotes
-  out: cli.File?,       // where to save the SVG picture (litter.svg if not given)
+  out: List<SvgFile>,   // where to save the picture (litter.svg if not given)
 }
 
 // The genotypes are AnyText so that one like "-/e" is rejected with its position, and not as an
-// unknown option.
+// unknown option. `out` is a List so that every name that's given is checked, and not just the
+// last.
 Options is cli.Cli {
   mother as "MOTHER", father as "FATHER", out as "-o --out FILE"
+}
+
+type SvgFile = cli.File
+  where has_svg_ending(it.path().bytes), "the picture is an SVG, so its name must end in .svg"
+
+fn has_svg_ending(name: [u8]) -> Bool {
+  claim result == is_svg_name(name)
+
+  name.lower_ascii().ends_with(".svg")
+}
+
+// Prints what's wrong with the command line, and returns the exit code.
+fn refuse(error: cli.Error) -> u8 {
+  code = cli.report(error)
+
+  // A name such as "-" is refused before its ending is looked at.
+  if error.reason is :no_path | :value_starts_with_dash {
+    io.print_error("The picture is an SVG, so its name must end in .svg.")
+  }
+
+  code
 }
 
 // Returns none after printing what's wrong.
@@ -75,7 +100,7 @@ fn main() -> u8 {
     or print_list failed _
     or io.save_or_print failed _
 
-  options = cli.read<Options>("coats") catch e { return cli.report(e) }
+  options = cli.read<Options>("coats") catch e { return refuse(e) }
   (some(mother), some(father)) = (
     read_parent("mother", options.mother.text()),
     read_parent("father", options.father.text()),
@@ -86,7 +111,7 @@ fn main() -> u8 {
   print_list(outcomes, notes) catch e { return io.report(1, "coats: the list is incomplete: {e}") }
 
   captions = ["Mother: {notation.written(mother)}", "Father: {notation.written(father)}"] + notes
-  path: Path = if options.out is some(file) { file.path() } else { "litter.svg" }
+  path: Path = if options.out.last() is some(file) { file.path() } else { "litter.svg" }
   picture = sheet.svg(outcomes, captions)
   io.save_or_print(path, add => add(picture)) catch e {
     return io.report(1, "coats: the picture wasn't saved: {e}")

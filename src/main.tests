@@ -1,5 +1,5 @@
 // These tests run the real main on a simulated machine.
-import server/scenarios { CommandResult, read_file, run_command, write_file }
+import server/scenarios { CommandResult, main_host, read_file, run_command, write_file }
 
 fn with_tool(scene: fn()) { scenarios.run(main, autostart: false, scene) }
 
@@ -161,5 +161,56 @@ test "a photo isn't replaced by a picture that's saved under its name" with scen
     result = run_command("{black} {black} --out bella.png")
     expect read_file("bella.png") == "a photo\n"
     expect result == CommandResult { exit_code: 2, stderr: wrong_ending }
+  })
+}
+
+// Every file on the machine, with what it holds.
+fn all_files() -> Map<Text, List<u8>> { main_host().edit_disk(disk => copy disk.files) }
+
+test "any name that doesn't end in .svg is refused, and no file is made" with scenarios {
+  with_tool(() => {
+    before = all_files()
+    for name in ["svg", "rex", "rexsvg", "rex.svgz", "rex.svg.jpg", "'rex.svg '", "rex.svg/"] {
+      for out in ["-o {name}", "--out {name}", "--out={name}", "-o {name} -o rex.svg"] {
+        result = run_command("{out} {black} {black}")
+        expect result == CommandResult { exit_code: 2, stderr: wrong_ending }
+      }
+    }
+
+    expect all_files() == before
+  })
+}
+
+test "a name that's empty or starts with a dash is told of the ending too" with scenarios {
+  with_tool(() => {
+    result = run_command("{black} {black} --out {each("''", "-", "-rex.png")}")
+    expect result.exit_code == 2 and result.stdout == ""
+    expect result.stderr.ends_with("The picture is an SVG, so its name must end in .svg.\n")
+  })
+}
+
+test "the ending may have capitals, and the name is kept as it was typed" with scenarios {
+  with_tool(() => {
+    name = each("Rex.SVG", "rex.sVg", "rex.png.svg", ".svg")
+    parents = "'EE BB DD kyky atat mm' 'EE Bb DD kyky atat Mm'"
+    expect run_command("{parents} --out {name}") == CommandResult {
+      stdout: "1/2  50.0%  black with tan points\n1/2  50.0%  blue merle with tan points\n",
+      stderr: "Saved the picture as {name}\n",
+    }
+
+    expect read_file(name) is some(picture) and picture.starts_with("<svg")
+  })
+}
+
+test "of two names, the last is used" with scenarios {
+  with_tool(() => {
+    expect run_command("{black} {black} -o first.svg -o last.svg").exit_code == 0
+    expect read_file("first.svg") is none and read_file("last.svg") is not none
+  })
+}
+
+test "the help gives the rule for the picture's name" with scenarios {
+  with_tool(() => {
+    expect run_command("--help").stdout.contains("its name must end in .svg")
   })
 }
