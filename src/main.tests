@@ -214,3 +214,18 @@ test "the help gives the rule for the picture's name" with scenarios {
     expect run_command("--help").stdout.contains("its name must end in .svg")
   })
 }
+
+fn refusal(message: Str) -> CommandResult {
+  CommandResult { exit_code: 2, stderr: "coats: {message} (see --help)\n" }
+}
+
+test "a mistyped option is named, with the one that's close" with scenarios {
+  with_tool(() => {
+    before = all_files()
+    meant_out = refusal("unknown option --otu. Did you mean --out?")
+    expect run_command("{black} {black} --otu x.svg") == meant_out
+    expect run_command("--otu=x.svg {black} {black}") == meant_out
+    expect run_command("--hlep") == refusal("unknown option --hlep. Did you mean --help?")
+    expect all_files() == before
+  })
+}
