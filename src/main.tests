@@ -1,4 +1,5 @@
 // These tests run the real main on a simulated machine.
+import shlex
 import server/scenarios { CommandResult, main_host, read_file, run_command, write_file }
 
 fn with_tool(scene: fn()) { scenarios.run(main, autostart: false, scene) }
@@ -227,5 +228,90 @@ test "a mistyped option is named, with the one that's close" with scenarios {
     expect run_command("--otu=x.svg {black} {black}") == meant_out
     expect run_command("--hlep") == refusal("unknown option --hlep. Did you mean --help?")
     expect all_files() == before
+  })
+}
+
+// Every word that has up to `size` of these pieces.
+fn words_of(pieces: [Str], size: Int) -> List<Text> {
+  if size == 0 { return [""] }
+  [""] + words_of(pieces, size - 1).flat_map(rest => pieces.map(piece => "{piece}{rest}"))
+}
+
+// Two dashes, a letter, and then only letters and dashes up to the end or an =. It's for words
+// whose only letters are x and Ü.
+fn has_option_shape(word: Str) -> Bool {
+  shape = word.replace("Ü", "x")
+  shape.starts_with("--x") and shape.trim_chars(ascii_set("x-")).first_bytes(1) is "" | "="
+}
+
+test "an argument with a dash is an unknown option or a genotype, by its shape" with scenarios {
+  with_tool(() => {
+    start = each("-", "--")
+    for rest in words_of(["-", "x", "Ü", "=", "/", " ", "1"], 3) {
+      word = "{start}{rest}"
+      if word == "--" { continue }
+      result = run_command("{shlex.quote(word)} {black}")
+      expect result.exit_code == 2 and result.stdout == ""
+      if has_option_shape(word) {
+        expect result.stderr.starts_with("coats: unknown option ")
+        expect result.stderr.contains(word.cut('=').0)
+      } else {
+        expect result.stderr.starts_with("coats: mother's genotype, position 1: ")
+      }
+    }
+  })
+}
+
+// Each way to drop, double, change or swap a letter.
+fn typos_of(word: Str) -> List<Text> {
+  var typos = List<Text>()
+  for at in 0..word.size {
+    (before, letter, after) = (word[..at], word[at..at + 1], word[at + 1..])
+    for typed in ["", letter.repeat(2), "z"] { typos.push("{before}{typed}{after}") }
+    if after != "" { typos.push("{before}{after[..1]}{letter}{after[1..]}") }
+  }
+
+  typos
+}
+
+test "each typo of each option in the help is named, wherever it stands" with scenarios {
+  with_tool(() => {
+    before = all_files()
+    help = run_command("--help").stdout
+    options = help.words().filter_map(word => word.strip_prefix("--"))
+    expect options.has("out") and options.has("help")
+    for option in Set.of(options.map(word => "{word}")) {
+      for typo in typos_of(option) {
+        for line in [
+          "--{typo}",
+          "--{typo} {black}",
+          "{black} --{typo}=x.svg {black}",
+          "{black} {black} -o x.svg --{typo}",
+          "--out=x.svg --{typo} -- {black} {black}",
+          "--help --{typo}",
+        ] {
+          expect run_command(line) == refusal("unknown option --{typo}. Did you mean --{option}?")
+        }
+      }
+    }
+
+    expect all_files() == before
+  })
+}
+
+test "a genotype with a dash, or any word after --, is rejected with its position" with scenarios {
+  with_tool(() => {
+    father = each("'-/e BB DD kyky atat mm'", "'--/e BB DD kyky atat mm'", "-- --otu", "-- --help")
+    result = run_command("{black} {father}")
+    expect result.exit_code == 2 and result.stdout == ""
+    expect result.stderr.starts_with("coats: father's genotype, position 1: expected an allele")
+  })
+}
+
+test "the file of --out is never taken for an unknown option" with scenarios {
+  with_tool(() => {
+    result = run_command("{black} {black} {each("-o --otu", "--out --otu", "--out=--otu")}")
+    expect result.exit_code == 2 and result.stderr.starts_with("coats: --out")
+    expect result.stderr.contains("its name must end in .svg")
   })
 }
