@@ -36,8 +36,14 @@ None.
 - A position counts characters from 1 within that parent's genotype. A missing locus is reported
   just past the end, and a bad pair with no slash, such as `Bx`, at its start.
 - The first mistake in each parent is reported, with exit code 2, and nothing is listed or saved.
-- An argument that starts with a dash is read as a genotype, unless it's one of the options. So `-o`
-  needs a space before its file.
+- An argument looks like an option if it's two dashes, a letter, and then only letters and dashes up
+  to its end or an `=`. A letter may be of any alphabet. If it isn't one of the options, the first
+  such is named as unknown, with exit code 2, even beside `--help`. That doesn't apply after `--`, or
+  to the file of `--out` or `-o`.
+- An option is suggested if, leaving aside capitals and dashes, it's one slip from what was typed, or
+  either begins the other.
+- Any other argument that starts with a dash is read as a genotype, unless it's one of the options.
+  So `-o` needs a space before its file.
 - A picture's name that doesn't end in `.svg` is a wrong command line, with exit code 2, and the
   ending is never added. If `--out` is repeated, each name must have it, and the last is used.
 - If the picture can't be saved, the list is still printed, any earlier picture is left as it was,

@@ -59,7 +59,8 @@ Proved:
 - The picture is only ever saved under a name that ends in `.svg`, and no other file is written.
 - A command that's refused, with exit code 2, lists nothing and changes no file.
 
-That a good name is accepted, and that a wrong one is refused with its message, are only tested.
+These are only tested: that a good name is accepted, that a wrong one is refused with its message,
+and that a mistyped option is named, with the one that's close.
 
 ### The litter
 Proved:

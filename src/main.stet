@@ -1,10 +1,12 @@
 import cli
 import io
+import system
 import ./genes { Parent }
 import ./litter
 import ./notation
 import ./report
 import ./sheet
+import ./typos
 
 // Lists the coat colors that two dogs' puppies may have, with the chance of each, and saves a
 // picture of them.
@@ -22,8 +24,8 @@ data Options {
 }
 
 // The genotypes are AnyText so that one like "-/e" is rejected with its position, and not as an
-// unknown option. `out` is a List so that every name that's given is checked, and not just the
-// last.
+// unknown option. That leaves mistyped options to typos.stet, which has to know of any new one.
+// `out` is a List so that every name that's given is checked, and not just the last.
 Options is cli.Cli {
   mother as "MOTHER", father as "FATHER", out as "-o --out FILE"
 }
@@ -99,6 +101,10 @@ fn main() -> u8 {
     or result == 0
     or print_list failed _
     or io.save_or_print failed _
+
+  if typos.complaint(Env.args().map(it => "{it}")) is some(message) {
+    return refuse(cli.invalid("coats", system.unquoted_line(message)))
+  }
 
   options = cli.read<Options>("coats") catch e { return refuse(e) }
   (some(mother), some(father)) = (

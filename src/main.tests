@@ -315,3 +315,17 @@ test "the file of --out is never taken for an unknown option" with scenarios {
     expect result.stderr.contains("its name must end in .svg")
   })
 }
+
+test "an option is only suggested if it's close" with scenarios {
+  with_tool(() => {
+    for typo in ["--OUT", "--o", "--o-tu", "--output", "--öut"] {
+      expect run_command(typo) == refusal("unknown option {typo}. Did you mean --out?")
+    }
+
+    for typo in ["--version", "--mother", "--x", "--tuo"] {
+      expect run_command(typo) == refusal("unknown option {typo}")
+    }
+
+    expect run_command("--help=me") == refusal("--help doesn't take a value")
+  })
+}
