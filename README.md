@@ -58,9 +58,11 @@ is printing a rejection, with its message and the caret under the mistake.
 Proved:
 - The picture is only ever saved under a name that ends in `.svg`, and no other file is written.
 - A command that's refused, with exit code 2, lists nothing and changes no file.
+- The search for mistyped options never refuses a valid genotype, `--out`, `-o` or `--help`.
 
 These are only tested: that a good name is accepted, that a wrong one is refused with its message,
-and that a mistyped option is named, with the one that's close.
+and that a mistyped option is found and named, with the one that's close. So is telling a mistyped
+option from a mistyped genotype that starts with two dashes.
 
 ### The litter
 Proved:

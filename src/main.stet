@@ -96,6 +96,9 @@ fn main() -> u8 {
   // It only reports success once the list is printed and the picture is saved.
   claim if result == 0 { print_list returned _ and io.save_or_print returned _ }
 
+  // The command line is always read, unless it has a mistyped option.
+  claim cli.read<Options> called or typos.complaint returned some(_)
+
   // Two valid genotypes are never turned away: it succeeds unless printing or saving fails.
   claim not (any cli.read<Options>(_, _, _, _, _) returned options { are_valid(options) })
     or result == 0

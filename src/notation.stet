@@ -57,6 +57,16 @@ pub proof fn valid_is_accepted(text: Str, genes: [Gene]) {
   }
 }
 
+// Nothing that starts with a dash is a genotype, so a valid one is never taken for an option.
+pub proof fn dash_is_rejected(text: Str) {
+  require text.starts_with("-")
+  claim parse(text) fails
+
+  prove every genes: List<Gene> { not reads_as(text, genes) } by {
+    if reads_as(text, genes) { valid.starts_with_no_dash(text, genes) }
+  }
+}
+
 spec fn is_first_mistake(text: [u8], found: Mistake) -> Bool {
   at = found.position - 1
   0 <= at <= text.size

@@ -5,6 +5,15 @@ const options: List<Text> = ["--out", "--help"]
 
 // Says what's wrong with the first argument that looks like an option, but isn't one.
 pub fn complaint(arguments: [Text]) -> Text? {
+  // It lets every real option through, and every argument that doesn't start with two dashes.
+  claim if result is not none {
+    any argument in arguments {
+      argument.starts_with("--")
+        and argument is not "--" | "--help" | "--out"
+        and not argument.starts_with("--out=")
+    }
+  }
+
   var is_file = false
   for argument in arguments {
     if is_file {

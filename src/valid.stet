@@ -74,6 +74,19 @@ proof fn words_around(done: [u8], word: [u8], rest: [u8]) {
   if rest.size > 0 { grammar.separator_divides(done + word, rest[0], rest[1..]) }
 }
 
+// The text's first word would have the dash, but a gene starts with an allele's symbol.
+pub proof fn starts_with_no_dash(text: [u8], genes: [Gene]) {
+  require reads_as(text, genes)
+  claim not text.starts_with("-")
+
+  if text.starts_with("-") {
+    end = text.find_where(byte => is_separator(byte)) else text.size
+    words_around([], text[..end], text[end..])
+    prove words(text)[0] == text[..end]
+    first_and_others(genes[0].first)
+  }
+}
+
 proof fn word_has_one_locus(word: [u8], one: Gene, other: Gene) {
   require spells(word, one), spells(word, other)
   claim one.locus() == other.locus()
