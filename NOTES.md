@@ -49,4 +49,5 @@ None.
 - If the picture can't be saved, the list is still printed, any earlier picture is left as it was,
   and the exit code is 1. If the list can't be printed, no picture is saved.
 - A portrait is an illustration: every patched merle has blue eyes, and a coat always gets the same
-  patches. Merle fades the fur and its stripes, but not the points, their stripes or a mask.
+  patches. Merle fades the fur, but not the points, their stripes or a mask. A merle's other stripes
+  and its tips are a faded shade of its own pigment, partway to the color of its fur.

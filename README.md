@@ -94,7 +94,8 @@ The picture's proofs stop at its markup, before that's turned into a file. These
 - How the chances are written on the lines and cards, the percentages, the order of ties, and the
   notes and captions.
 - The names and the colors, on all 168 possible coats, and that no other card has a warning.
-- That each dark marking is clearly darker than what it's painted on.
+- That each dark marking is clearly darker than what it's painted on, and that a merle's stripes and
+  tips are a faded shade of its own pigment.
 - That the saved file holds the picture, that each shape it refers to exists, and that the sheet and
   the cards are drawn at the sizes that the places assume.
 - What a reader sees. test/picture.py has Chromium draw all 168 cards, and looks at their noses,

@@ -329,3 +329,11 @@ test "an option is only suggested if it's close" with scenarios {
     expect run_command("--help=me") == refusal("--help doesn't take a value")
   })
 }
+
+test "a brindle merle and a brindle have half each" with scenarios {
+  with_tool(() => {
+    result = run_command("'EE bb DD kbrkbr AyAy Mm' 'EE bb DD kbrkbr AyAy mm'")
+    expect result.exit_code == 0
+    expect result.stdout == "1/2  50.0%  liver brindle\n1/2  50.0%  liver brindle merle\n"
+  })
+}

@@ -84,10 +84,48 @@ test "black is painted black, liver brown, blue a blue gray, and lilac a warm gr
       expect color_word(palette.fur) == expected
     }
 
-    // Merle fades the stripes that lie under its patches.
+    // Merle fades the stripes that lie under its patches, so the next tests look at those.
     stripes: Rgb? = if coat.merle is :absent { palette.stripes } else { none }
     for marking in [palette.patches?.color, stripes, palette.point_stripes, palette.mask] {
       if marking is some(color) { expect color_word(color) == expected }
+    }
+  }
+}
+
+// The most that two colors differ by in any channel.
+fn distance(one: Rgb, other: Rgb) -> Int {
+  ((red, green, blue), (other_red, other_green, other_blue)) = (channels(one), channels(other))
+  max((red - other_red).abs(), max((green - other_green).abs(), (blue - other_blue).abs()))
+}
+
+// A faded shade is the pigment with some of the fur around it, and no other color, mixed in.
+test "on every coat, tips and stripes are its own pigment, which a merle's fade toward its fur" {
+  for coat in samples.all_coats() {
+    palette = of(coat)
+    pigment = plain(coat.pigment, :solid).fur
+    (least, most): (F32, F32) = if coat.merle is :absent { (0, 0.25) } else { (0.25, 0.75) }
+    for marking in [palette.dark_tips, palette.stripes].filter_map(it => it) {
+      share_of_fur = (marking.g - pigment.g) / (palette.fur.g - pigment.g)
+      expect least <= share_of_fur <= most
+      expect distance(marking, pigment.mix(palette.fur, share_of_fur)) <= 1
+    }
+  }
+}
+
+// Otherwise fur of a wrong color could tint them.
+test "the fur that tips and stripes fade toward is tan, a wolf's grayish tan, or almost white" {
+  for coat in samples.all_coats() {
+    palette = of(coat)
+    if palette.dark_tips is none and palette.stripes is none { continue }
+    (red, green, blue) = channels(palette.fur)
+    expect red > green > blue
+    expect (2 * green - red - blue).abs() < 25  // It's neither pink nor yellow.
+    if coat.merle is :double {
+      expect blue > 225 and red - blue < 20
+    } else if coat.name().contains("wolf") {
+      expect red - blue < 50
+    } else {
+      expect 75 < red - blue < 140
     }
   }
 }

@@ -26,6 +26,11 @@ test "each card is painted with its coat's fur, nose and markings" {
     expect card.contains("#points") == (colors.points is not none)
     expect card.contains("#mask") == coats[at].name().contains("mask")
     expect card.contains("#stripes") == coats[at].name().contains("brindle")
+    for (shape, marking) in [("dark-tips", colors.dark_tips), ("stripes", colors.stripes)] {
+      if marking is some(color) {
+        expect card.contains("'#{shape}' fill='{palette.hex(color)}'")
+      }
+    }
   }
 }
 
