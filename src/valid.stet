@@ -81,7 +81,6 @@ pub proof fn starts_with_no_dash(text: [u8], genes: [Gene]) {
 
   if text.starts_with("-") {
     end = text.find_where(byte => is_separator(byte)) else text.size
-    words_around([], text[..end], text[end..])
     prove words(text)[0] == text[..end]
     first_and_others(genes[0].first)
   }
