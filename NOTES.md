@@ -1,7 +1,10 @@
 # Notes
 
 ## Open questions about the spec
-None.
+1. Should two plain genotypes leave a long fraction off its card too? With many either-ors, one can
+   spill over the card's edges, as it always could. The ticket says that such a fraction is left
+   off, but also that two plain genotypes without `--had` give the same picture as before. For now
+   their picture is unchanged, and a fraction is only left off if there's a look or a `--had`.
 
 ## Rules that must always hold
 1. The chances are exact fractions, and they add up to one.
@@ -15,6 +18,10 @@ None.
    warning.
 8. The picture is only ever saved under a name that ends in `.svg`, and a refused command changes no
    file.
+9. Every pair of dogs that fits all that I typed counts, by its exact weight, and no other pair does.
+   A coat is listed just when such a pair can have it.
+10. A red dog is never taken to be free of merle because of its looks or its puppies. Only its typed
+    alleles can clear it.
 
 ## Other rules that a user would notice
 - The alternatives of an either-or are equally likely, and independent of any other's, so `B/B|b`
@@ -30,16 +37,31 @@ None.
 - "Blue merle" is a black dog with merle, as breeders use it, so a dilute one is a "slate merle".
   "Red" always means recessive red, and never liver.
 - Brindle and a mask are only named and painted where there's tan fur for them to show on.
-- A percentage is rounded to a tenth, and one below that is shown as "<0.1%".
+- A percentage is rounded to a tenth, and one below that is shown as "<0.1%". One above 99.9% that
+  isn't certain is shown as ">99.9%". The list's fractions are whole, however long.
+- The notes come in this order, each only where it applies: double merles, the mother's chance of
+  hiding merle, the father's, either-ors, and untested alleles. The chance of hiding merle is only
+  for a parent that's given as looking red. It's the chance of having an `M`, given all that was
+  typed, and is left out at zero.
+- A parent is read as a look if its first letters and digits are just `looks`, in any capitals. In a
+  look or a puppy's name, tabs and line breaks count as spaces.
 - Loci may be separated by commas as well as spaces. An either-or may have more than two
   alternatives, but can't repeat one.
-- A position counts characters from 1 within that parent's genotype. A missing locus is reported
-  just past the end, and a bad pair with no slash, such as `Bx`, at its start.
-- The first mistake in each parent is reported, with exit code 2, and nothing is listed or saved.
+- A position counts characters from 1 within that parent's text, or that `--had`'s. A missing locus
+  is reported just past the end, and so is a semicolon with no loci. A bad pair with no slash, such
+  as `Bx`, is reported at its start.
+- An unknown or missing name is reported where it starts, past any spaces, with how names are made.
+  So that's 7 for "looks chocolate", and 6, just past the end, for "looks". An empty `--had` has a
+  missing name, and so does a comma with none before or after it.
+- Tests that can't fit the look are reported at the semicolon, if they have no mistake of their own.
+- The first mistake in each parent and each `--had` is reported, with exit code 2, and nothing is
+  listed or saved. If there's none, more than 20 puppies in all are refused in the same way. So are
+  puppies that no pair that fits could have had, and the first that can't go with those before it
+  is named, with its position.
 - An argument looks like an option if it's two dashes, a letter, and then only letters and dashes up
   to its end or an `=`. A letter may be of any alphabet. If it isn't one of the options, the first
   such is named as unknown, with exit code 2, even beside `--help`. That doesn't apply after `--`, or
-  to the file of `--out` or `-o`.
+  to the file of `--out` or `-o`, or to the puppies of `--had`.
 - An option is suggested if, leaving aside capitals and dashes, it's one slip from what was typed, or
   either begins the other.
 - Any other argument that starts with a dash is read as a genotype, unless it's one of the options.
@@ -48,6 +70,9 @@ None.
   ending is never added. If `--out` is repeated, each name must have it, and the last is used.
 - If the picture can't be saved, the list is still printed, any earlier picture is left as it was,
   and the exit code is 1. If the list can't be printed, no picture is saved.
+- The picture's captions give each parent's look and tests, the earlier puppies as they were ordered,
+  and the notes. A long caption goes on to more lines. A card whose fraction is too long for it has
+  just the percentage, except as in the question above.
 - A portrait is an illustration: every patched merle has blue eyes, and a coat always gets the same
   patches. Merle fades the fur, but not the points, their stripes or a mask. A merle's other stripes
   and its tips are a faded shade of its own pigment, partway to the color of its fur.
