@@ -1,8 +1,13 @@
 // Crosses two parents.
-import ./chance { Chance, certain }
+import big { Nat }
+import ./chance { Chance }
 import ./coat { Coat }
 import ./genes { Allele, Choice, Gene, Parent }
 import ./mendel
+
+// A parent passes on an allele in 24 equally likely ways, and a puppy gets twelve alleles.
+const certain = 36_520_347_436_056_576
+expect certain == 24.pow(12)
 
 pub data Outcome { coat: Coat, chance: Chance }
 
@@ -12,11 +17,13 @@ type Puppies = Map<List<Allele>, Size>
 // Returns each coat that a puppy may have, the likeliest first.
 pub fn cross(mother: Parent, father: Parent) -> List<Outcome> {
   // The chances add up to one.
-  claim result.sum(outcome => outcome.chance) == certain
+  claim result.sum(outcome => outcome.chance.parts.value()) == certain
+  claim every outcome in result { outcome.chance.whole.value() == certain }
 
   // Each chance is the one that Mendel's laws give, and none is zero.
   claim every outcome in result {
-    outcome.chance == mendel.ways([], mother + father, outcome.coat) and outcome.chance > 0
+    outcome.chance.parts.value() == mendel.ways([], mother + father, outcome.coat)
+      and outcome.chance.parts.value() > 0
   }
 
   // No coat that a puppy may have is left out, and none is listed twice.
@@ -29,7 +36,9 @@ pub fn cross(mother: Parent, father: Parent) -> List<Outcome> {
   }
 
   // The likeliest come first.
-  claim every i in 1..result.size { result[i - 1].chance >= result[i].chance }
+  claim every i in 1..result.size {
+    result[i - 1].chance.parts.value() >= result[i].chance.parts.value()
+  }
 
   // Nobody is told to expect merle from parents who don't have it.
   claim if not has_merle(mother + father) {
@@ -37,9 +46,22 @@ pub fn cross(mother: Parent, father: Parent) -> List<Outcome> {
   }
 
   ways_by_coat = by_coat(puppies(mother + father))
-  var outcomes = ways_by_coat.map((coat, chance) => Outcome { coat, chance })
-  outcomes.sort_by(outcome => (-outcome.chance, outcome.coat.name()))
+  var outcomes =
+    ways_by_coat.map((coat, ways) => Outcome { coat, chance: chance.of(u64(ways), certain) })
+  outcomes.sort_by(outcome => outcome.coat.name())
+  outcomes.sort_with((one, other) => one.chance.parts.compare(other.chance.parts) > 0)
   outcomes
+}
+
+// The chance that a puppy is a double merle.
+pub fn risk(outcomes: [Outcome]) -> Chance {
+  Chance { parts: total(outcomes.filter(it => it.coat.needs_warning())), whole: total(outcomes) }
+}
+
+fn total(outcomes: [Outcome]) -> Nat {
+  var parts = Nat.zero()
+  for outcome in outcomes { parts = parts.add(outcome.chance.parts) }
+  parts
 }
 
 // Two recessive reds only have red puppies, and every puppy of two double merles has the warning.

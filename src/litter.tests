@@ -98,7 +98,16 @@ fn expect_as_model(mother: Parent, father: Parent) {
   expected = model(mother, father)
   expect Map.of(outcomes, it => (it.coat, chance.fraction_text(it.chance))) == expected
   expect outcomes.size == expected.size
-  expect outcomes.map(it => (-it.chance, it.coat.name())).is_sorted()
+  expect_in_order(outcomes)
+}
+
+// The likeliest come first, and ties go by name.
+fn expect_in_order(outcomes: [Outcome]) {
+  for at in 1..outcomes.size {
+    (one, next) = (outcomes[at - 1], outcomes[at])
+    order = one.chance.parts.mul(next.chance.whole).compare(next.chance.parts.mul(one.chance.whole))
+    expect order > 0 or (order == 0 and one.coat.name() < next.coat.name())
+  }
 }
 
 // The bits of `pick` choose some of the locus's alleles, and never none.

@@ -1,6 +1,6 @@
 // The text that a person reads: the list of outcomes, or what's wrong with a genotype.
 import printf
-import ./chance { Chance }
+import ./chance
 import ./coat
 import ./genes { Locus, Parent }
 import ./litter { Outcome }
@@ -40,8 +40,8 @@ fn lines(outcomes: [Outcome]) -> List<Text> {
 // What a reader should know about the litter as a whole.
 pub fn notes(outcomes: [Outcome], mother: Parent, father: Parent) -> List<Text> {
   var remarks = List<Text>()
-  risk: Chance = outcomes.filter(it => it.coat.needs_warning()).sum(it => it.chance)
-  if risk > 0 {
+  risk = litter.risk(outcomes)
+  if not risk.parts.is_zero() {
     remarks.push("Each puppy's chance of being a double merle is {chance.fraction_text(risk)}.")
   }
 

@@ -2,7 +2,7 @@ import ./samples
 
 test "a line has the health warning just when it's for a double merle" {
   coats = samples.all_coats()
-  text = listing(coats.map(coat => Outcome { coat, chance: 1 }), [])
+  text = listing(coats.map(coat => Outcome { coat, chance: chance.of(1, 168) }), [])
   expect text.lines().size == coats.size
   for at, line in text.lines() {
     expect line.contains(coats[at].name())

@@ -2,7 +2,7 @@ import ./samples
 
 // Returns the source of each coat's card.
 fn cards(coats: [coat.Coat]) -> List<Text> {
-  picture = svg(coats.map(coat => Outcome { coat, chance: chance.certain / 16 }), [])
+  picture = svg(coats.map(coat => Outcome { coat, chance: chance.of(1, 16) }), [])
   picture.split_text("class='outcome'")[1..].map(card => "{card}")
 }
 
@@ -59,7 +59,7 @@ fn between(text: Str, before: Str, after: Str) -> List<Text> {
 }
 
 test "each shape that the picture refers to is defined once, and each that's defined is used" {
-  outcomes = samples.all_coats().map(coat => Outcome { coat, chance: 1 })
+  outcomes = samples.all_coats().map(coat => Outcome { coat, chance: chance.of(1, 168) })
   picture = svg(outcomes, []).replace("'", "\"")
   defined = between(picture, " id=\"", "\"")
   used = between(picture, "href=\"#", "\"") + between(picture, "url(#", ")")
@@ -84,7 +84,7 @@ fn area_of(card: Str) -> Area {
 test "the cards are on the sheet and below the captions, and none covers another" {
   count = each(1, 3, 4, 5, 26, 168)
   black = coat.Coat { pigment: :black, pattern: :solid, merle: :absent }
-  outcomes = List.filled(count, Outcome { coat: black, chance: 1 })
+  outcomes = List.filled(count, Outcome { coat: black, chance: chance.of(1, 168) })
   picture = svg(outcomes, ["first", "second", "last"]).replace("'", "\"")
   last_caption =
     picture.lines().first_where(line => line.contains(">last<")) else panic("it's lost")
