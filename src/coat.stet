@@ -19,6 +19,25 @@ pub type Agouti = tan_points | sable | wolf_sable
 
 pub type Merle = absent | single | double
 
+pub fn all_coats() -> List<Coat> {
+  var patterns: List<Pattern> = [:solid, :red], coats = List<Coat>()
+  for agouti in Agouti.all {
+    for has_brindle in [false, true] {
+      for has_mask in [false, true] {
+        patterns.push(:agouti(Markings { agouti, has_brindle, has_mask }))
+      }
+    }
+  }
+
+  for pattern in patterns {
+    for pigment in Pigment.all {
+      for merle in Merle.all { coats.push(Coat { pigment, pattern, merle }) }
+    }
+  }
+
+  coats
+}
+
 // `alleles` has the puppy's two alleles at each locus, in any order.
 pub fn of(alleles: [Allele]) -> Coat {
   claim result == by_dominance(alleles)

@@ -1,5 +1,4 @@
 import ./notation
-import ./samples
 
 fn name_of(genotype: Str) -> Text {
   of(notation.parse(genotype).flat_map(gene => gene.first + gene.second)).name()
@@ -44,11 +43,11 @@ test "recessive red covers agouti and dominant black, but not brown and dilute" 
 }
 
 test "each of the 168 coats has a name of its own" {
-  expect Set.of(samples.all_coats().map(coat => coat.name())).size == 168
+  expect Set.of(all_coats().map(coat => coat.name())).size == 168
 }
 
 test "a name has the word for each thing that a coat has, and for nothing that it lacks" {
-  for coat in samples.all_coats() {
+  for coat in all_coats() {
     name = coat.name()
     markings: Markings? = if coat.pattern is :agouti(shown) { shown } else { none }
     expect name.words().has("red") == (coat.pattern is :red)

@@ -1,5 +1,4 @@
-import ./coat { Merle }
-import ./samples
+import ./coat { Merle, all_coats }
 
 expect hex(srgb(0x0a57ff)) == "#0a57ff"
 
@@ -12,14 +11,14 @@ test "a recessive red is red, and brown and dilute each change its shade and its
 }
 
 test "the nose has the pigment's color, whatever the coat" {
-  for coat in samples.all_coats() {
+  for coat in all_coats() {
     solid = Coat { pigment: coat.pigment, pattern: :solid, merle: :absent }
     expect of(coat).nose == of(solid).nose
   }
 }
 
 test "a coat has the markings that its name speaks of, and no others" {
-  for coat in samples.all_coats() {
+  for coat in all_coats() {
     palette = of(coat)
     name = coat.name()
     expect (palette.points is not none) == (name.contains("points") or name.contains("wolf"))
@@ -30,7 +29,7 @@ test "a coat has the markings that its name speaks of, and no others" {
 }
 
 test "patches stand out from the fur around them" {
-  for coat in samples.all_coats() {
+  for coat in all_coats() {
     palette = of(coat)
     if palette.patches is some(patches) { expect palette.fur.g > 1.5 * patches.color.g }
   }
@@ -72,7 +71,7 @@ fn plain(pigment: Pigment, pattern: coat.Pattern) -> Palette {
 }
 
 test "black is painted black, liver brown, blue a blue gray, and lilac a warm gray" {
-  for coat in samples.all_coats() {
+  for coat in all_coats() {
     palette = of(coat)
     expected = color_word_of(coat.pigment)
     expect color_word(palette.nose) == expected
@@ -100,7 +99,7 @@ fn distance(one: Rgb, other: Rgb) -> Int {
 
 // A faded shade is the pigment with some of the fur around it, and no other color, mixed in.
 test "on every coat, tips and stripes are its own pigment, which a merle's fade toward its fur" {
-  for coat in samples.all_coats() {
+  for coat in all_coats() {
     palette = of(coat)
     pigment = plain(coat.pigment, :solid).fur
     (least, most): (F32, F32) = if coat.merle is :absent { (0, 0.25) } else { (0.25, 0.75) }
@@ -114,7 +113,7 @@ test "on every coat, tips and stripes are its own pigment, which a merle's fade 
 
 // Otherwise fur of a wrong color could tint them.
 test "the fur that tips and stripes fade toward is tan, a wolf's grayish tan, or almost white" {
-  for coat in samples.all_coats() {
+  for coat in all_coats() {
     palette = of(coat)
     if palette.dark_tips is none and palette.stripes is none { continue }
     (red, green, blue) = channels(palette.fur)
@@ -159,7 +158,7 @@ test "a merle's fur is a paler shade of its own pigment, and a double merle's is
 }
 
 test "just the merles with patches have blue eyes, and a double merle's patches are sparse" {
-  for coat in samples.all_coats() {
+  for coat in all_coats() {
     palette = of(coat)
     expect (palette.eyes.b > palette.eyes.r) == (palette.patches is not none)
     if palette.patches is some(patches) { expect patches.is_sparse == (coat.merle is :double) }
@@ -187,7 +186,7 @@ fn expect_darker(marking: Rgb?, beneath: [Rgb?]) {
 }
 
 test "on every coat, each dark marking is clearly darker than what it's painted on" {
-  for coat in samples.all_coats() {
+  for coat in all_coats() {
     palette = of(coat)
     expect_darker(palette.dark_tips, [palette.fur])
     expect_darker(palette.stripes, [palette.fur])

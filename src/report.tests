@@ -1,7 +1,7 @@
-import ./samples
+import ./coat { all_coats }
 
 test "a line has the health warning just when it's for a double merle" {
-  coats = samples.all_coats()
+  coats = all_coats()
   text = listing(coats.map(coat => Outcome { coat, chance: chance.of(1, 168) }), [])
   expect text.lines().size == coats.size
   for at, line in text.lines() {

@@ -1,4 +1,4 @@
-import ./samples
+import ./coat { all_coats }
 
 // Returns the source of each coat's card.
 fn cards(coats: [coat.Coat]) -> List<Text> {
@@ -7,7 +7,7 @@ fn cards(coats: [coat.Coat]) -> List<Text> {
 }
 
 test "each card has its coat's name and chance, and a warning just if it's a double merle" {
-  coats = samples.all_coats()
+  coats = all_coats()
   all = cards(coats)
   expect all.size == coats.size
   for at, card in all {
@@ -18,7 +18,7 @@ test "each card has its coat's name and chance, and a warning just if it's a dou
 }
 
 test "each card is painted with its coat's fur, nose and markings" {
-  coats = samples.all_coats()
+  coats = all_coats()
   for at, card in cards(coats) {
     colors = palette.of(coats[at])
     expect card.contains("\"#dog\" fill=\"{palette.hex(colors.fur)}\"")
@@ -35,7 +35,7 @@ test "each card is painted with its coat's fur, nose and markings" {
 }
 
 test "patches are drawn on merles that aren't red, and on no other card" {
-  coats = samples.all_coats()
+  coats = all_coats()
   for at, card in cards(coats) {
     is_merle = coats[at].merle is not :absent and coats[at].pattern is not :red
     expect card.contains("class='merle'") == is_merle
@@ -46,7 +46,7 @@ test "patches are drawn on merles that aren't red, and on no other card" {
 }
 
 test "every name fits on a card's three lines" {
-  for coat in samples.all_coats() {
+  for coat in all_coats() {
     lines = wrap(coat.name())
     expect lines.join(" ") == coat.name()
     expect lines.size <= 3 and lines.all(line => line.size <= name_width)
@@ -59,7 +59,7 @@ fn between(text: Str, before: Str, after: Str) -> List<Text> {
 }
 
 test "each shape that the picture refers to is defined once, and each that's defined is used" {
-  outcomes = samples.all_coats().map(coat => Outcome { coat, chance: chance.of(1, 168) })
+  outcomes = all_coats().map(coat => Outcome { coat, chance: chance.of(1, 168) })
   picture = svg(outcomes, []).replace("'", "\"")
   defined = between(picture, " id=\"", "\"")
   used = between(picture, "href=\"#", "\"") + between(picture, "url(#", ")")
