@@ -1,0 +1,39 @@
+// Splits a look into features that are each decided by loci of their own. A dog has a look just
+// when it has all five of its features, so each can be worked out alone. There are too many pairs
+// of whole genotypes to try, about 94 million.
+import ./coat
+import ./genes { Allele, Locus }
+import ./looks { Look }
+
+pub type Feature = extension | brown | dilute | markings | merle
+
+// Dominant black and agouti go together, because either can make a coat solid.
+pub fn Feature.loci(self) -> List<Locus> {
+  match self {
+    :extension => [:extension]
+    :brown => [:brown]
+    :dilute => [:dilute]
+    :markings => [:black, :agouti]
+    :merle => [:merle]
+  }
+}
+
+// Whether a dog that has these alleles at the feature's loci could have the look.
+pub fn Feature.fits(self, alleles: [Allele], look: Look) -> Bool {
+  shown = coat.of(alleles)
+  match self {
+    :extension => match look.pattern {
+      :red => shown.pattern is :red
+      :solid => shown.pattern is not :red
+      :agouti(wanted) => shown.pattern is not :red and alleles.has(:mask) == wanted.has_mask
+    }
+    :brown => (shown.pigment is :liver) == (look.pigment is :liver | :lilac)
+    :dilute => (shown.pigment is :blue) == (look.pigment is :blue | :lilac)
+    :markings => match look.pattern {
+      :red => true
+      :solid => shown.pattern is :solid
+      :agouti(wanted) => shown.pattern == :agouti(coat.Markings { ..wanted, has_mask: false })
+    }
+    :merle => look.merle is none or look.merle == shown.merle
+  }
+}
