@@ -40,5 +40,9 @@ pub data Gene { first: Choice, second: Choice }
 
 pub fn Gene.locus(self) -> Locus { @first[0].locus }
 
+pub fn Gene.has_one_locus(self) -> Bool {
+  @first.all(allele => allele.locus == @locus()) and @second.all(allele => allele.locus == @locus())
+}
+
 // A gene for each locus, in the order of `Locus.all`.
 pub type Parent = List<Gene> where it.size == 6

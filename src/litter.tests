@@ -1,8 +1,17 @@
-import ./genes { Locus }
+import random
+import ./genes { Choice, Gene, Locus, Parent }
 import ./notation
 
+fn cross_genotypes(mother: Parent, father: Parent) -> List<Outcome> {
+  cross(Family {
+    mother: Dog { look: none, tests: mother },
+    father: Dog { look: none, tests: father },
+    puppies: [],
+  })
+}
+
 fn litter(mother: Str, father: Str) -> List<Text> {
-  cross(notation.parse(mother), notation.parse(father))
+  cross_genotypes(notation.parse(mother), notation.parse(father))
     .map(outcome => "{chance.fraction_text(outcome.chance)} {outcome.coat.name()}")
 }
 
@@ -79,22 +88,27 @@ fn model_coat(shown: [Text]) -> Coat {
   }
 }
 
-fn model(mother: Parent, father: Parent) -> Map<Coat, Text> {
-  var rows: List<(List<Text>, Int)> = [([], 1)], total = 1
+fn punnett_counts(mother: Parent, father: Parent) -> Map<Coat, Int> {
+  var rows: List<(List<Text>, Int)> = [([], 1)]
   for at in 0..6 {
     square = punnett_square(mother[at], father[at])
-    total *= square.values().sum()
     rows =
       rows.flat_map(((shown, n)) => square.map((symbol, cells) => (shown + [symbol], n * cells)))
   }
 
   var counts = Map<Coat, Int>()
   for (shown, n) in rows { counts.get_or_insert(model_coat(shown), 0) += n }
+  counts
+}
+
+fn model(mother: Parent, father: Parent) -> Map<Coat, Text> {
+  counts = punnett_counts(mother, father)
+  total = counts.values().sum()
   Map.of_pairs(counts.map((coat, n) => (coat, "{n / n.gcd(total)}/{total / n.gcd(total)}")))
 }
 
 fn expect_as_model(mother: Parent, father: Parent) {
-  outcomes = cross(mother, father)
+  outcomes = cross_genotypes(mother, father)
   expected = model(mother, father)
   expect Map.of(outcomes, it => (it.coat, chance.fraction_text(it.chance))) == expected
   expect outcomes.size == expected.size
@@ -132,6 +146,100 @@ test "parents of whom nothing is known can have every coat" {
   unknown = notation.parse(
     "Em|E|e/Em|E|e B|b/B|b D|d/D|d KB|kbr|ky/KB|kbr|ky Ay|aw|at|a/Ay|aw|at|a M|m/M|m"
   )
-  expect cross(unknown, unknown).size == 168
+  expect cross_genotypes(unknown, unknown).size == 168
   expect_as_model(unknown, unknown)
+}
+
+// A model of the ticket's words, which tries every pair of whole genotypes, one at a time.
+
+// Each way to settle a dog's either-ors, as a gene for each locus.
+fn settled(dog: Dog) -> List<List<Gene>> {
+  var all: List<List<Gene>> = [[]]
+  for locus in Locus.all {
+    gene = dog.tests.first_where(it => it.locus() == locus)
+      else Gene { first: locus.alleles(), second: locus.alleles() }
+    pairs = gene.first.flat_map(a => gene.second.map(b => Gene { first: [a], second: [b] }))
+    all = all.flat_map(start => pairs.map(pair => start + [pair]))
+  }
+
+  all
+}
+
+fn visible_name(coat: Coat) -> Text { "{coat.name().cut_text(" (hidden").0}" }
+
+fn coat_of(genes: [Gene]) -> Coat { coat.of(genes.flat_map(gene => gene.first + gene.second)) }
+
+fn fitting(dog: Dog) -> List<List<Gene>> {
+  settled(dog).filter(genes => dog.look is none or dog.look?.name() == visible_name(coat_of(genes)))
+}
+
+// Each pair that fits, with its weight and its chances in 4,096 of having each coat.
+data Pair { dam: List<Gene>, sire: List<Gene>, weight: Nat, cells: Map<Coat, Int> }
+
+fn weighed_pairs(family: Family) -> List<Pair> {
+  fitting(family.mother).flat_map(dam => fitting(family.father).map(sire => {
+    cells = punnett_counts(dam, sire)
+    var weight = Nat.from_u64(1)
+    for puppy in family.puppies {
+      ways = cells.filter((coat, _) => visible_name(coat) == puppy.name()).values().sum()
+      weight = weight.mul(Nat.from_u64(u64(ways)))
+    }
+
+    Pair { dam, sire, weight, cells }
+  }))
+}
+
+fn expect_as_pairs(family: Family) {
+  var parts = Map<Coat, Nat>(), whole = Nat.zero()
+  for pair in weighed_pairs(family).filter(it => not it.weight.is_zero()) {
+    whole = whole.add(pair.weight.mul(Nat.from_u64(4096)))
+    for coat, ways in pair.cells {
+      parts[coat] = (parts.get(coat) else Nat.zero()).add(pair.weight.mul(Nat.from_u64(u64(ways))))
+    }
+  }
+
+  outcomes = cross(family)
+  expected = parts.map((coat, n) => (coat, chance.fraction_text(Chance { parts: n, whole })))
+  expect Map.of(outcomes, it => (it.coat, chance.fraction_text(it.chance)))
+    == Map.of_pairs(expected)
+  expect outcomes.size == expected.size
+  expect_in_order(outcomes)
+}
+
+fn any_of(alleles: [Allele], edit rng: random.Rng) -> Allele { alleles[rng.below(alleles.size)] }
+
+fn any_genotype(edit rng: random.Rng) -> List<Gene> {
+  Locus.all.map(locus => Gene {
+    first: [any_of(locus.alleles(), edit rng)],
+    second: [any_of(locus.alleles(), edit rng)],
+  })
+}
+
+// What someone might know of a dog. Only two loci are in doubt, so that the model is quick.
+fn described(genes: [Gene], edit rng: random.Rng) -> Dog {
+  var tests = copy genes
+  edit guess = tests[rng.below(6)]
+  guess.first.push_unique(any_of(guess.locus().alleles(), edit rng))
+  guess.second.push_unique(any_of(guess.locus().alleles(), edit rng))
+  _ = tests.remove(rng.below(6))
+
+  // Now and then it's the look of some other dog, which the tests are unlikely to fit.
+  seen = if rng.below(10) == 0 { coat_of(any_genotype(edit rng)) } else { coat_of(genes) }
+  Dog { look: if rng.below(4) == 0 { none } else { looks.of(seen) }, tests }
+}
+
+fn any_family(seed: u64) -> Family {
+  var rng = random.new(seed), puppies = List<Look>()
+  (dam, sire) = (any_genotype(edit rng), any_genotype(edit rng))
+  for _ in 0..rng.below(if rng.below(4) == 0 { 21 } else { 4 }) {
+    // Now and then a puppy has some other father.
+    genes = dam + if rng.below(20) == 0 { any_genotype(edit rng) } else { copy sire }
+    puppies.push(looks.of(coat.of(genes.map(gene => any_of(gene.first + gene.second, edit rng)))))
+  }
+
+  Family { mother: described(dam, edit rng), father: described(sire, edit rng), puppies }
+}
+
+test "looks and earlier puppies weigh each pair as the model does" (seed: u64) {
+  expect_as_pairs(any_family(seed))
 }

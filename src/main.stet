@@ -1,6 +1,7 @@
 import cli
 import io
 import system
+import ./family { Dog, Family }
 import ./genes { Parent }
 import ./litter
 import ./notation
@@ -115,7 +116,12 @@ fn main() -> u8 {
     read_parent("father", options.father.text()),
   ) else return 2
 
-  outcomes = litter.cross(mother, father)
+  outcomes = litter.cross(Family {
+    mother: Dog { look: none, tests: mother },
+    father: Dog { look: none, tests: father },
+    puppies: [],
+  })
+
   notes = report.notes(outcomes, mother, father)
   print_list(outcomes, notes) catch e { return io.report(1, "coats: the list is incomplete: {e}") }
 
@@ -138,5 +144,9 @@ spec fn are_valid(options: Options) -> Bool {
 spec fn is_litter(outcomes: [litter.Outcome], options: Options) -> Bool {
   notation.parse(options.mother.text()) returns mother
     and notation.parse(options.father.text()) returns father
-    and outcomes == litter.cross(mother, father)
+    and outcomes == litter.cross(Family {
+      mother: Dog { look: none, tests: mother },
+      father: Dog { look: none, tests: father },
+      puppies: [],
+    })
 }

@@ -1,77 +1,62 @@
-// Mendel's laws, as the claims on a litter state them. Nothing here is built into the program.
-import ./coat { Coat, by_dominance, copies }
-import ./genes { Allele, Choice, Gene }
+// Mendel's laws, and the weight of each pair of parents, as the claims on a litter state them. They
+// go through every pair of whole genotypes. Nothing here is built into the program.
+import ./coat { by_dominance }
+import ./family { Dog }
+import ./genes { Allele, Locus }
+import ./looks { Look }
+import ./picks
 
-// In how many equally likely ways a puppy comes to have `coat`, if it has `inherited` so far and
-// gets one more allele from each of `genes`. A gene is passed on in 24 ways, whatever the others
-// do: 12 for each of its two alleles, which an either-or shares evenly.
-pub spec fn ways(inherited: [Allele], genes: [Gene], coat: Coat) -> Int {
-  decreases (genes.size, 0)
-  claim result >= 0
-
-  gene = genes.first() else return if by_dominance(inherited) == coat { 1 } else { 0 }
-  ways_through(inherited, gene.first, genes[1..], coat)
-    + ways_through(inherited, gene.second, genes[1..], coat)
+// In how many equally likely ways two dogs fit all that's known of them, and have these puppies.
+pub spec fn weight(mother: Dog, father: Dog, puppies: [Look]) -> Int {
+  genotypes(mother, Locus.all).sum(dam => genotypes(father, Locus.all).sum(sire => {
+    if fits(dam, mother) and fits(sire, father) { ways_to_have(dam, sire, puppies) } else { 0 }
+  }))
 }
 
-// The part of `ways` in which the next allele comes from this side of its gene.
-pub spec fn ways_through(inherited: [Allele], choice: Choice, later: [Gene], coat: Coat) -> Int {
-  decreases (later.size, 1)
-  claim result >= 0
-
-  12 / choice.size * choice.sum(allele => ways(inherited + [allele], later, coat))
+// Each equally likely way to settle a dog's either-ors. A genotype has a pair for each locus.
+pub spec fn genotypes(dog: Dog, loci: [Locus]) -> [[[Allele]]] {
+  picks.of(loci.map(locus => picks.of(sides(dog, locus))))
 }
 
-// As a parent that's e/e does with e.
-pub spec fn always_passes(gene: Gene, allele: Allele) -> Bool {
-  gene.first == [allele] and gene.second == [allele]
-}
-
-pub spec fn may_pass(gene: Gene, allele: Allele) -> Bool {
-  gene.first.has(allele) or gene.second.has(allele)
-}
-
-// How many copies of an allele a puppy is sure to end up with.
-pub spec fn sure_copies(inherited: [Allele], genes: [Gene], allele: Allele) -> Int {
-  copies(inherited, allele) + genes.count(gene => always_passes(gene, allele))
-}
-
-// Whether the alleles that a puppy is sure to have rule out a coat.
-pub spec fn rules_out(inherited: [Allele], genes: [Gene], coat: Coat) -> Bool {
-  (sure_copies(inherited, genes, :red) >= 2 and coat.pattern is not :red)
-    or (sure_copies(inherited, genes, :merle) >= 2 and coat.merle is not :double)
-}
-
-pub proof fn no_way_when_ruled_out(inherited: [Allele], genes: [Gene], coat: Coat) {
-  require rules_out(inherited, genes, coat)
-  decreases genes.size
-  claim ways(inherited, genes, coat) == 0
-
-  if genes.first() is some(gene) {
-    prove every allele in gene.first { ways(inherited + [allele], genes[1..], coat) == 0 } by {
-      no_way_when_ruled_out(inherited + [allele], genes[1..], coat)
-    }
-
-    prove every allele in gene.second { ways(inherited + [allele], genes[1..], coat) == 0 } by {
-      no_way_when_ruled_out(inherited + [allele], genes[1..], coat)
-    }
+// What each of a dog's two alleles may be. If they weren't typed, that's any of the locus's.
+pub spec fn sides(dog: Dog, locus: Locus) -> [[Allele]] {
+  if dog.tests.first_where(gene => gene.first[0].locus == locus) is some(gene) {
+    [gene.first, gene.second]
+  } else {
+    [Allele.all.filter(it => it.locus == locus), Allele.all.filter(it => it.locus == locus)]
   }
 }
 
-// The alleles of a puppy that gets merle wherever it can.
-pub spec fn most_merle(genes: [Gene]) -> [Allele] {
-  genes.map(gene => if may_pass(gene, :merle) { Allele.merle } else { gene.first[0] })
+pub spec fn fits(genotype: [[Allele]], dog: Dog) -> Bool {
+  if dog.look is some(look) { has_look(genotype.flat_map(pair => pair), look) } else { true }
 }
 
-// That puppy is possible, and has a merle allele from each gene that may pass one on.
-pub proof fn most_merle_can_be_born(inherited: [Allele], genes: [Gene]) {
-  decreases genes.size
-  claim ways(inherited, genes, by_dominance(inherited + most_merle(genes))) > 0
-  claim copies(most_merle(genes), :merle) == genes.count(gene => may_pass(gene, :merle))
+pub spec fn has_look(alleles: [Allele], look: Look) -> Bool {
+  coat = by_dominance(alleles)
+  coat.pigment == look.pigment
+    and coat.pattern == look.pattern
+    and (look.merle is none or look.merle == coat.merle)
+}
 
-  if genes.size > 0 {
-    allele = most_merle(genes)[0]
-    prove inherited + most_merle(genes) == inherited + [allele] + most_merle(genes[1..])
-    most_merle_can_be_born(inherited + [allele], genes[1..])
-  }
+// Each puppy inherits its alleles whatever the others did.
+pub spec fn ways_to_have(dam: [[Allele]], sire: [[Allele]], puppies: [Look]) -> Int {
+  last = puppies.last() else return 1
+  ways_to_have(dam, sire, puppies[..puppies.size - 1]) * ways(dam, sire, last)
+}
+
+// Each parent passes on either allele of each pair, whatever the other pairs do.
+pub spec fn ways(dam: [[Allele]], sire: [[Allele]], puppy: Look) -> Int {
+  picks.of(dam).sum(egg => picks.of(sire).sum(sperm => {
+    if has_look(egg + sperm, puppy) { 1 } else { 0 }
+  }))
+}
+
+// As a parent that's typed as e/e does with e.
+pub spec fn always_passes(dog: Dog, allele: Allele) -> Bool {
+  sides(dog, allele.locus) == [[allele], [allele]]
+}
+
+// Whether what was typed of a dog's alleles leaves room for this one.
+pub spec fn may_have(dog: Dog, allele: Allele) -> Bool {
+  any side in sides(dog, allele.locus) { side.has(allele) }
 }
