@@ -4,7 +4,7 @@ import ./chance { Chance }
 import ./coat { Coat }
 import ./family { Dog, Family }
 import ./features { Feature }
-import ./genes { Allele }
+import ./genes { Allele, Locus }
 import ./looks { Look }
 import ./mendel
 import ./picks
@@ -88,6 +88,13 @@ pub fn risk(outcomes: [Outcome]) -> Chance {
     parts: total(outcomes.filter(it => it.coat.needs_warning()).map(it => it.chance.parts)),
     whole: total(outcomes.map(it => it.chance.parts)),
   }
+}
+
+// Whether any genotype fits both a dog's look and its tests.
+pub fn can_exist(dog: Dog) -> Bool {
+  claim result == any genotype in mendel.genotypes(dog, Locus.all) { mendel.fits(genotype, dog) }
+
+  Feature.all.all(feature => not gametes_by_genotype(dog, feature).is_empty())
 }
 
 fn total(numbers: [Nat]) -> Nat {

@@ -1,10 +1,9 @@
 import cli
 import io
 import system
+import ./description
 import ./family { Dog, Family }
-import ./genes { Parent }
 import ./litter
-import ./notation
 import ./report
 import ./sheet
 import ./typos
@@ -16,11 +15,14 @@ import ./typos
 // are Em E e, B b, D d, KB kbr ky, Ay aw at a, M m. Write one that you don't know as an either-or,
 // as in B/B|b.
 //
+// A parent may instead be the word looks and a coat's name, as the list prints it but with no
+// "(hidden ...)" part. A semicolon and any tested loci may follow, as in "looks red; B/b".
+//
 // The picture is an SVG, so its name must end in .svg. It replaces any file of that name.
 // If --out is repeated, the last name is used.
 data Options {
-  mother: cli.AnyText,  // her genotype, in quotes
-  father: cli.AnyText,  // his genotype, in quotes
+  mother: cli.AnyText,  // her genotype or looks, in quotes
+  father: cli.AnyText,  // his genotype or looks, in quotes
   out: List<SvgFile>,   // where to save the picture (litter.svg if not given)
 }
 
@@ -53,12 +55,13 @@ fn refuse(error: cli.Error) -> u8 {
 }
 
 // Returns none after printing what's wrong.
-fn read_parent(whose: Str, typed: Str) -> Parent? {
-  claim if result is some(parent) { notation.parse(typed) returns parsed and parsed == parent }
-  claim if notation.parse(typed) succeeds { result is not none }
+fn read_parent(whose: Str, typed: Str) -> Dog? {
+  claim if result is some(dog) { description.parent(typed) returns parsed and parsed == dog }
+  claim if description.parent(typed) succeeds { result is not none }
 
-  notation.parse(typed) catch mistake {
-    io.print_error("coats: {report.rejection(whose, typed, mistake)}")
+  description.parent(typed) catch mistake {
+    part = if mistake.problem.is_in_name() { "look" } else { "genotype" }
+    io.print_error("coats: {report.rejection("{whose}'s {part}", typed, mistake)}")
     return none
   }
 }
@@ -71,7 +74,7 @@ fn print_list(outcomes: [litter.Outcome], notes: [Text]) {
 }
 
 fn main() -> u8 {
-  // Nothing is saved unless both genotypes were accepted.
+  // Nothing is saved unless both parents were accepted.
   claim before io.save_or_print(_, _) {
     any cli.read<Options>(_, _, _, _, _) returned options { are_valid(options) }
   }
@@ -100,7 +103,7 @@ fn main() -> u8 {
   // The command line is always read, unless it has a mistyped option.
   claim cli.read<Options> called or typos.complaint returned some(_)
 
-  // Two valid genotypes are never turned away: it succeeds unless printing or saving fails.
+  // Two valid parents are never turned away: it succeeds unless printing or saving fails.
   claim not (any cli.read<Options>(_, _, _, _, _) returned options { are_valid(options) })
     or result == 0
     or print_list failed _
@@ -116,16 +119,13 @@ fn main() -> u8 {
     read_parent("father", options.father.text()),
   ) else return 2
 
-  outcomes = litter.cross(Family {
-    mother: Dog { look: none, tests: mother },
-    father: Dog { look: none, tests: father },
-    puppies: [],
-  })
-
-  notes = report.notes(outcomes, mother, father)
+  family = Family { mother, father, puppies: [] }
+  outcomes = litter.cross(family)
+  notes = report.notes(outcomes, family)
   print_list(outcomes, notes) catch e { return io.report(1, "coats: the list is incomplete: {e}") }
 
-  captions = ["Mother: {notation.written(mother)}", "Father: {notation.written(father)}"] + notes
+  captions =
+    ["Mother: {description.written(mother)}", "Father: {description.written(father)}"] + notes
   path: Path = if options.out.last() is some(file) { file.path() } else { "litter.svg" }
   picture = sheet.svg(outcomes, captions)
   io.save_or_print(path, add => add(picture)) catch e {
@@ -138,15 +138,12 @@ fn main() -> u8 {
 spec fn is_svg_name(name: [u8]) -> Bool { name is [.., '.', 's' | 'S', 'v' | 'V', 'g' | 'G'] }
 
 spec fn are_valid(options: Options) -> Bool {
-  notation.parse(options.mother.text()) succeeds and notation.parse(options.father.text()) succeeds
+  description.parent(options.mother.text()) succeeds
+    and description.parent(options.father.text()) succeeds
 }
 
 spec fn is_litter(outcomes: [litter.Outcome], options: Options) -> Bool {
-  notation.parse(options.mother.text()) returns mother
-    and notation.parse(options.father.text()) returns father
-    and outcomes == litter.cross(Family {
-      mother: Dog { look: none, tests: mother },
-      father: Dog { look: none, tests: father },
-      puppies: [],
-    })
+  description.parent(options.mother.text()) returns mother
+    and description.parent(options.father.text()) returns father
+    and outcomes == litter.cross(Family { mother, father, puppies: [] })
 }

@@ -337,3 +337,66 @@ test "a brindle merle and a brindle have half each" with scenarios {
     expect result.stdout == "1/2  50.0%  liver brindle\n1/2  50.0%  liver brindle merle\n"
   })
 }
+
+const untested = "Untested alleles start out equally likely, whatever the breed."
+
+test "parents may be given by their looks" with scenarios {
+  with_tool(() => {
+    result = run_command("'looks lilac with tan points' 'Looks  Lilac with tan points'")
+    expect result.exit_code == 0
+    expect result.stdout == """
+      64/81  79.0%  lilac with tan points
+        1/9  11.1%  creamy red with a lilac nose
+       8/81   9.9%  lilac
+
+      {untested}
+
+      """
+  })
+}
+
+test "a black dog may be dominant black or recessive black" with scenarios {
+  with_tool(() => {
+    expect run_command("'looks black; E/E B/B D/D' 'EE BB DD kyky atat mm'").stdout == """
+       4/7  57.1%  black
+      5/42  11.9%  black with brindle points
+      5/42  11.9%  black with tan points
+      1/21   4.8%  brindle
+      1/21   4.8%  sable
+      1/21   4.8%  wolf sable
+      1/21   4.8%  wolf sable brindle
+
+      {untested}
+
+      """
+    picture = read_file("litter.svg") else panic("it wasn't saved")
+    expect picture.contains(">Mother: looks black; E/E B/B D/D<") and picture.contains(untested)
+  })
+}
+
+test "tests that can't fit the look are shown at the semicolon" with scenarios {
+  with_tool(() => {
+    stderr = """
+      coats: mother's genotype, position 12: these tests can't fit a dog of that look
+        looks black; b/b
+                   ^
+
+      """
+    expect run_command("'looks black; b/b' 'looks black'") == CommandResult { exit_code: 2, stderr }
+    expect read_file("litter.svg") is none
+  })
+}
+
+test "an unknown name is shown with how names are made" with scenarios {
+  with_tool(() => {
+    result = run_command("{black} 'looks chocolate'")
+    expect result.exit_code == 2 and result.stdout == ""
+    expect result.stderr.starts_with("""
+      coats: father's look, position 7: unknown coat name "chocolate"
+        looks chocolate
+              ^
+      A name is one of these
+      """)
+    expect run_command("{black} looks").stderr.contains("A name is one of these")
+  })
+}

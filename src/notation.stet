@@ -14,6 +14,9 @@ pub type Problem =
   | expected_separator
   | repeated_locus(Locus)
   | missing_locus(Locus)
+  | missing_name
+  | unknown_name(Text)
+  | tests_dont_fit
 
 // The position counts characters, from 1.
 pub data Mistake { position: Int, problem: Problem }
@@ -44,6 +47,19 @@ pub fn parse(text: Str) -> Parent {
   }
 
   parent
+}
+
+// Reads the one to six loci that a dog was tested for.
+pub fn parse_tests(text: Str) -> List<Gene> {
+  // Nothing is guessed or dropped.
+  claim if succeeds { reads_as(text, result) and result.size > 0 }
+
+  // A rejection has the position of the first mistake, unless there's no locus at all.
+  claim if fails found { is_first_mistake(text, found) or reads_as(text, []) }
+
+  given = read_genes(text)
+  if given.is_empty() { fail mistake(text.size, :expected_allele) }
+  given
 }
 
 // A valid genotype is never rejected.
@@ -145,7 +161,7 @@ spec fn is_ahead(scanner: Scanner, found: Mistake) -> Bool {
 }
 
 const separators = ascii_set(" ,\t\r\n")
-const symbol_bytes = ascii_set_where(byte => byte is 'a'..='z' | 'A'..='Z' | '0'..='9')
+pub const symbol_bytes = ascii_set_where(byte => byte is 'a'..='z' | 'A'..='Z' | '0'..='9')
 
 // Reading stops at the first character that isn't ASCII, so the bytes before a mistake are as many
 // as the characters.
@@ -297,11 +313,13 @@ fn allele_for(symbol: Str) -> Allele? {
 }
 
 // The way back from `parse`, with slashes and in the usual order.
-pub fn written(parent: Parent) -> Text {
-  parent.map(gene => "{written_choice(gene.first)}/{written_choice(gene.second)}").join(" ")
+pub fn written(genes: [Gene]) -> Text {
+  genes.map(gene => "{written_choice(gene.first)}/{written_choice(gene.second)}").join(" ")
 }
 
 fn written_choice(choice: Choice) -> Text { choice.map(allele => allele.symbol).join("|") }
+
+pub fn Problem.is_in_name(self) -> Bool { self is :missing_name | :unknown_name(_) }
 
 pub fn Problem.message(self) -> Text {
   match self {
@@ -313,6 +331,9 @@ pub fn Problem.message(self) -> Text {
     :expected_separator => "expected a space, as a locus has just two alleles"
     :repeated_locus(locus) => "the {locus.title} locus is given twice"
     :missing_locus(locus) => "{describe(locus)} is missing"
+    :missing_name => "expected a coat's name"
+    :unknown_name(name) => "unknown coat name \"{name}\""
+    :tests_dont_fit => "these tests can't fit a dog of that look"
   }
 }
 

@@ -1,8 +1,9 @@
-// The text that a person reads: the list of outcomes, or what's wrong with a genotype.
+// The text that a person reads: the list of outcomes, or what's wrong with what they typed.
 import printf
 import ./chance
 import ./coat
-import ./genes { Locus, Parent }
+import ./family { Family }
+import ./genes { Locus }
 import ./litter { Outcome }
 import ./notation { Mistake }
 
@@ -38,35 +39,57 @@ fn lines(outcomes: [Outcome]) -> List<Text> {
 }
 
 // What a reader should know about the litter as a whole.
-pub fn notes(outcomes: [Outcome], mother: Parent, father: Parent) -> List<Text> {
+pub fn notes(outcomes: [Outcome], family: Family) -> List<Text> {
   var remarks = List<Text>()
   risk = litter.risk(outcomes)
   if not risk.parts.is_zero() {
     remarks.push("Each puppy's chance of being a double merle is {chance.fraction_text(risk)}.")
   }
 
-  if (mother + father).any(gene => gene.first.size > 1 or gene.second.size > 1) {
+  (mother, father) = (family.mother, family.father)
+  if (mother.tests + father.tests).any(gene => gene.first.size > 1 or gene.second.size > 1) {
     remarks.push("The alternatives of each either-or are counted as equally likely.")
+  }
+
+  if mother.look is not none or father.look is not none {
+    remarks.push("Untested alleles start out equally likely, whatever the breed.")
   }
 
   remarks
 }
 
 // Says what's wrong, and points at it in what was typed.
-pub fn rejection(whose: Str, typed: Str, mistake: Mistake) -> Text {
-  // Each character takes one column, so that the caret lines up.
-  echo = printf.replace_control_chars(typed.split_in(ascii_set("\t\r\n")).join(" "))
+pub fn rejection(subject: Str, typed: Str, mistake: Mistake) -> Text {
   var text = """
-    {whose}'s genotype, position {mistake.position}: {mistake.problem.message()}
-      {echo}
+    {subject}, position {mistake.position}: {printable(mistake.problem.message())}
+      {printable(typed)}
       {"^".pad_start(mistake.position)}
     """
 
   if mistake.problem is :unknown_allele(_) | :expected_allele { text.add("\n{allele_guide()}") }
+  if mistake.problem.is_in_name() { text.add("\n{name_guide}") }
   text
+}
+
+// Each character takes one column, so that the caret lines up.
+fn printable(text: Str) -> Text {
+  printf.replace_control_chars(text.split_in(ascii_set("\t\r\n")).join(" "))
 }
 
 fn allele_guide() -> Text {
   loci = Locus.all.map(locus => locus.alleles().map(allele => allele.symbol).join(" "))
   "The alleles are {loci.join(", ")}.\nWrite one that you don't know as an either-or, as in B/B|b."
 }
+
+const name_guide = """
+  A name is one of these, where a part in brackets may be left out:
+    COLOR [POINTS]
+    [double] COLOR merle [POINTS]
+    [COLOR] PATTERN [with a mask]
+    [double] [COLOR] PATTERN merle [with a mask]
+    red, copper red with a liver nose, pale red with a blue nose, creamy red with a lilac nose
+  COLOR is black, liver, blue or lilac. In a merle, black is called blue, and blue is called slate.
+  PATTERN is sable, brindle, wolf sable or wolf sable brindle. A black dog has no COLOR before it.
+  POINTS is "with tan points" or "with brindle points", and may go on "and a mask".
+  Hidden merle can't be seen, so leave it out.
+  """

@@ -1,4 +1,5 @@
 import ./coat { all_coats }
+import ./looks
 
 test "a line has the health warning just when it's for a double merle" {
   coats = all_coats()
@@ -34,4 +35,11 @@ test "the caret stays under the mistake when tabs or line breaks come before it"
   }
 
   panic("it was accepted")
+}
+
+test "the guide to names has every word of every name" {
+  words = name_guide.split_in(ascii_set(" \n[],.\""))
+  for coat in all_coats() {
+    expect looks.of(coat).name().words().all(word => words.has(word))
+  }
 }

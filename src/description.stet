@@ -1,0 +1,72 @@
+// Reads what a person types of a dog: a genotype, or a look such as "looks red; B/b".
+import scan
+import ./family { Dog }
+import ./litter
+import ./looks { Look }
+import ./notation { Mistake }
+
+pub fn parent(text: Str) -> Dog {
+  // A valid genotype is never rejected, or taken for a look.
+  claim if notation.parse(text) returns genes {
+    succeeds and result == Dog { look: none, tests: genes }
+  }
+
+  // Unless it starts with the word "looks", a mistake in a genotype is passed on as it is.
+  claim if notation.parse(text) fails mistake and end_of_looks(text) is none {
+    fails found and found == mistake
+  }
+
+  // A red's look says nothing about merle.
+  claim if succeeds and result.look is some(look) { (look.merle is none) == (look.pattern is :red) }
+
+  genes = notation.parse(text) catch mistake {
+    return parent_by_looks(text, end_of_looks(text) else fail mistake)
+  }
+
+  Dog { look: none, tests: genes }
+}
+
+// Returns the offset just past the word "looks", if the text starts with that.
+fn end_of_looks(text: Str) -> Size? {
+  var scanner = scan.new(text)
+  scanner.skip_while(looks.spaces)
+  if scanner.eat_while(notation.symbol_bytes).lower_ascii() == "looks" {
+    scanner.offset()
+  } else {
+    none
+  }
+}
+
+// All that comes before a mistake is ASCII, so an offset in bytes gives its position.
+fn parent_by_looks(text: Str, start: Size) -> Dog {
+  (name, loci) = text[start..].cut(';')
+  look = read_name(name, start)
+  typed = loci else return Dog { look, tests: [] }
+
+  semicolon = start + name.size + 1
+  tests = notation.parse_tests(typed) catch mistake {
+    fail Mistake { ..mistake, position: semicolon + mistake.position }
+  }
+
+  dog = Dog { look, tests }
+  if not litter.can_exist(dog) {
+    fail Mistake { position: semicolon, problem: :tests_dont_fit }
+  }
+
+  dog
+}
+
+// `offset` is where `typed` starts, in the text that it's part of.
+fn read_name(typed: Str, offset: Size) -> Look {
+  position = offset + typed.bytes.skip(0, looks.spaces) + 1
+  name = typed.trim_chars(looks.spaces)
+  if name.is_empty() { fail Mistake { position, problem: :missing_name } }
+  looks.named(name) else fail Mistake { position, problem: :unknown_name(name) }
+}
+
+// The way back from `parent`, with the loci in the usual order.
+pub fn written(dog: Dog) -> Text {
+  tests = notation.written(dog.tests.sorted_by(gene => Int(gene.locus())))
+  look = dog.look else return tests
+  if dog.tests.is_empty() { "looks {look.name()}" } else { "looks {look.name()}; {tests}" }
+}
