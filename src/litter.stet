@@ -1,7 +1,7 @@
 // Crosses two parents, given all that's known of them. A weight is a number of equally likely ways.
 import big { Nat }
 import ./chance { Chance }
-import ./coat { Coat }
+import ./coat { Coat, Merle }
 import ./family { Dog, Family }
 import ./features { Feature }
 import ./genes { Allele, Locus }
@@ -90,6 +90,31 @@ pub fn risk(outcomes: [Outcome]) -> Chance {
   }
 }
 
+// The chance that a dog whose look hides merle has an M. It's none for any other dog, and at zero.
+pub fn hidden_merle(dog: Dog, mate: Dog, puppies: [Look]) -> Chance? {
+  claim if result is some(found) {
+    mendel.hides_merle(dog)
+      and found.parts.value() > 0
+      and found.parts.value() * mendel.weight(dog, mate, puppies)
+        == found.whole.value() * mendel.weight_with_merle(dog, mate, puppies)
+  } else {
+    not mendel.hides_merle(dog) or mendel.weight_with_merle(dog, mate, puppies) == 0
+  }
+
+  look = try dog.look
+  if look.merle is not none { return none }
+
+  // The other features would multiply the parts and the whole alike.
+  parts = weight(seen_as(dog, look, :single), mate, puppies, :merle)
+    + weight(seen_as(dog, look, :double), mate, puppies, :merle)
+  if parts == 0 { return none }
+  Chance { parts: natural(parts), whole: natural(weight(dog, mate, puppies, :merle)) }
+}
+
+fn seen_as(dog: Dog, look: Look, merle: Merle) -> Dog {
+  Dog { ..dog, look: Look { ..look, merle } }
+}
+
 // Whether any genotype fits both a dog's look and its tests.
 pub fn can_exist(dog: Dog) -> Bool {
   claim result == any genotype in mendel.genotypes(dog, Locus.all) { mendel.fits(genotype, dog) }
@@ -113,15 +138,22 @@ fn coat_weight(by_feature: [Weights], look: Look) -> Nat {
   product
 }
 
-fn natural(weight: i128) -> Nat { big.Integer.from_i128(weight).magnitude }
+fn natural(ways: i128) -> Nat { big.Integer.from_i128(ways).magnitude }
 
 fn feature_weight(weights: Weights, feature: Feature, look: Look) -> i128 {
   var sum: i128 = 0
-  for alleles, weight in weights {
-    if feature.fits(alleles, look) { sum += weight }
+  for alleles, ways in weights {
+    if feature.fits(alleles, look) { sum += ways }
   }
 
   sum
+}
+
+// The weight of a family, going by one feature alone.
+fn weight(mother: Dog, father: Dog, puppies: [Look], feature: Feature) -> i128 {
+  sires = gametes_by_genotype(father, feature)
+  gametes_by_genotype(mother, feature)
+    .sum(eggs => sires.sum(sperm => ways_to_have(offspring(eggs, sperm), feature, puppies)))
 }
 
 fn next_puppy(family: Family, feature: Feature) -> Weights {
@@ -129,9 +161,9 @@ fn next_puppy(family: Family, feature: Feature) -> Weights {
   sires = gametes_by_genotype(family.father, feature)
   for eggs in gametes_by_genotype(family.mother, feature) {
     for sperm in sires {
-      offspring = eggs.flat_map(egg => sperm.map(it => egg + it))
-      weight = ways_to_have(offspring, feature, family.puppies)
-      for alleles in take offspring { weights.get_or_insert(alleles, 0) += weight }
+      possible = offspring(eggs, sperm)
+      ways = ways_to_have(possible, feature, family.puppies)
+      for alleles in take possible { weights.get_or_insert(alleles, 0) += ways }
     }
   }
 
@@ -147,11 +179,15 @@ fn gametes_by_genotype(dog: Dog, feature: Feature) -> List<List<List<Allele>>> {
   genotypes.map(genotype => picks.all(genotype))
 }
 
-// `offspring` has the alleles of each equally likely puppy of one pair.
-fn ways_to_have(offspring: [List<Allele>], feature: Feature, puppies: [Look]) -> i128 {
+// The alleles of each equally likely puppy of one pair.
+fn offspring(eggs: [List<Allele>], sperm: [List<Allele>]) -> List<List<Allele>> {
+  eggs.flat_map(egg => sperm.map(it => egg + it))
+}
+
+fn ways_to_have(possible: [List<Allele>], feature: Feature, puppies: [Look]) -> i128 {
   var ways: i128 = 1
   for puppy in puppies {
-    ways *= offspring.count(alleles => feature.fits(alleles, puppy))
+    ways *= possible.count(alleles => feature.fits(alleles, puppy))
   }
 
   ways

@@ -243,3 +243,28 @@ fn any_family(seed: u64) -> Family {
 test "looks and earlier puppies weigh each pair as the model does" (seed: u64) {
   expect_as_pairs(any_family(seed))
 }
+
+// The chance that a parent has an M, or none at zero.
+fn model_merle(pairs: [Pair], has_merle: fn(Pair) -> Bool) -> Text? {
+  var parts = Nat.zero(), whole = Nat.zero()
+  for pair in pairs {
+    whole = whole.add(pair.weight)
+    if has_merle(pair) { parts = parts.add(pair.weight) }
+  }
+
+  if parts.is_zero() { none } else { chance.fraction_text(Chance { parts, whole }) }
+}
+
+test "a red parent's chance of hiding merle is the model's, and no other has one" (seed: u64) {
+  family = any_family(seed)
+  pairs = weighed_pairs(family)
+  if pairs.all(pair => pair.weight.is_zero()) { return }
+
+  (mother, father) = (family.mother, family.father)
+  hers = model_merle(pairs, pair => coat_of(pair.dam).merle is not :absent)
+  his = model_merle(pairs, pair => coat_of(pair.sire).merle is not :absent)
+  expect hidden_merle(mother, father, family.puppies).map(chance.fraction_text)
+    == if mother.look?.pattern == :red { hers } else { none }
+  expect hidden_merle(father, mother, family.puppies).map(chance.fraction_text)
+    == if father.look?.pattern == :red { his } else { none }
+}

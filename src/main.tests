@@ -400,3 +400,41 @@ test "an unknown name is shown with how names are made" with scenarios {
     expect run_command("{black} looks").stderr.contains("A name is one of these")
   })
 }
+
+test "a dog that looks red may hide merle, and so have double merles" with scenarios {
+  with_tool(() => {
+    expect run_command("'looks red; B/B D/D ky/ky at/at' 'EE BB DD kyky atat Mm'").stdout == """
+      1/2  50.0%  blue merle with tan points
+      1/4  25.0%  black with tan points
+      1/4  25.0%  double blue merle with tan points  [Health warning: may be deaf or blind]
+
+      Each puppy's chance of being a double merle is 1/4.
+      The mother's chance of hiding merle is 3/4.
+      {untested}
+
+      """
+  })
+}
+
+test "the notes come in their order" with scenarios {
+  with_tool(() => {
+    expect run_command("'looks pale red with a blue nose; Mm' 'looks red; m/M|m'").stdout
+      .ends_with("""
+
+        Each puppy's chance of being a double merle is 1/8.
+        The mother's chance of hiding merle is 1/1.
+        The father's chance of hiding merle is 1/2.
+        The alternatives of each either-or are counted as equally likely.
+        {untested}
+
+        """)
+  })
+}
+
+test "hidden merle is only noted for a parent that looks red, and may have it" with scenarios {
+  with_tool(() => {
+    mother = each("looks red; mm", "ee BB DD KBKB aa M|m/m", "looks blue merle")
+    result = run_command("'{mother}' {black}")
+    expect result.exit_code == 0 and not result.stdout.contains("hiding")
+  })
+}

@@ -13,6 +13,19 @@ pub spec fn weight(mother: Dog, father: Dog, puppies: [Look]) -> Int {
   }))
 }
 
+// The part of `weight` in which the first dog has an M.
+pub spec fn weight_with_merle(dog: Dog, mate: Dog, puppies: [Look]) -> Int {
+  genotypes(dog, Locus.all).sum(own => genotypes(mate, Locus.all).sum(other => {
+    if own.flat_map(pair => pair).has(:merle) and fits(own, dog) and fits(other, mate) {
+      ways_to_have(own, other, puppies)
+    } else {
+      0
+    }
+  }))
+}
+
+pub spec fn hides_merle(dog: Dog) -> Bool { dog.look is some(look) and look.merle is none }
+
 // Each equally likely way to settle a dog's either-ors. A genotype has a pair for each locus.
 pub spec fn genotypes(dog: Dog, loci: [Locus]) -> [[[Allele]]] {
   picks.of(loci.map(locus => picks.of(sides(dog, locus))))

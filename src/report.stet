@@ -47,6 +47,14 @@ pub fn notes(outcomes: [Outcome], family: Family) -> List<Text> {
   }
 
   (mother, father) = (family.mother, family.father)
+  if litter.hidden_merle(mother, father, family.puppies) is some(hidden) {
+    remarks.push("The mother's chance of hiding merle is {chance.fraction_text(hidden)}.")
+  }
+
+  if litter.hidden_merle(father, mother, family.puppies) is some(hidden) {
+    remarks.push("The father's chance of hiding merle is {chance.fraction_text(hidden)}.")
+  }
+
   if (mother.tests + father.tests).any(gene => gene.first.size > 1 or gene.second.size > 1) {
     remarks.push("The alternatives of each either-or are counted as equally likely.")
   }
