@@ -54,10 +54,10 @@
   So that's 7 for "looks chocolate", and 6, just past the end, for "looks". An empty `--had` has a
   missing name, and so does a comma with none before or after it.
 - Tests that can't fit the look are reported at the semicolon, if they have no mistake of their own.
-- The first mistake in each parent and each `--had` is reported, with exit code 2, and nothing is
-  listed or saved. If there's none, more than 20 puppies in all are refused in the same way. So are
-  puppies that no pair that fits could have had, and the first that can't go with those before it
-  is named, with its position.
+- The first mistake in each parent, and the first among the puppies, is reported, with exit code 2,
+  and nothing is listed or saved. A 21st puppy is such a mistake. If there's none, but no pair that
+  fits could have had all the puppies, the first that can't go with those before it is refused in
+  the same way, by its name, its number and its position.
 - An argument looks like an option if it's two dashes, a letter, and then only letters and dashes up
   to its end or an `=`. A letter may be of any alphabet. If it isn't one of the options, the first
   such is named as unknown, with exit code 2, even beside `--help`. That doesn't apply after `--`, or

@@ -1,9 +1,11 @@
-// Reads what a person types of a dog: a genotype, or a look such as "looks red; B/b".
+// Reads what a person types of a family. A parent is a genotype, or a look such as
+// "looks red; B/b", and earlier puppies are names such as "black, liver".
 import scan
-import ./family { Dog }
+import ./family { Dog, Family, max_puppies }
 import ./litter
 import ./looks { Look }
-import ./notation { Mistake }
+import ./mendel
+import ./notation { Mistake, Problem }
 
 pub fn parent(text: Str) -> Dog {
   // A valid genotype is never rejected, or taken for a look.
@@ -56,13 +58,61 @@ fn parent_by_looks(text: Str, start: Size) -> Dog {
   dog
 }
 
+// `source` says which --had a puppy is in, and `position` where its name starts there.
+pub data Puppy { look: Look, source: Size, position: Int }
+pub data PuppyMistake { source: Size, mistake: Mistake }
+
+// `had` has the text of each --had.
+pub fn puppies(had: [Text]) -> List<Puppy> {
+  // A red puppy says nothing about merle.
+  claim if succeeds {
+    every puppy in result { (puppy.look.merle is none) == (puppy.look.pattern is :red) }
+  }
+
+  var found = List<Puppy>()
+  for source, text in had {
+    var offset = 0
+    for typed in text.split(',') {
+      look = read_name(typed, offset) catch mistake { fail PuppyMistake { source, mistake } }
+      puppy = Puppy { look, source, position: name_position(typed, offset) }
+      if found.size == max_puppies { fail puppy.mistake(:too_many_puppies) }
+      found.push(puppy)
+      offset += typed.size + 1
+    }
+  }
+
+  found
+}
+
+// Fails if no pair that fits the parents could have had all the puppies.
+pub fn family_of(mother: Dog, father: Dog, earlier: [Puppy]) -> Family {
+  claim if succeeds {
+    result.mother == mother
+      and result.father == father
+      and result.puppies == earlier.map(it => it.look)
+  }
+
+  claim succeeds
+    == (earlier.size == 0 or mendel.weight(mother, father, earlier.map(it => it.look)) > 0)
+
+  family = Family { mother, father, puppies: earlier.map(puppy => puppy.look) }
+  at = litter.first_impossible(family) else return family
+  fail earlier[at].mistake(:impossible_puppy(at + 1, earlier[at].look.name()))
+}
+
+fn Puppy.mistake(self, problem: Problem) -> PuppyMistake {
+  PuppyMistake { source: @source, mistake: Mistake { position: @position, problem } }
+}
+
 // `offset` is where `typed` starts, in the text that it's part of.
 fn read_name(typed: Str, offset: Size) -> Look {
-  position = offset + typed.bytes.skip(0, looks.spaces) + 1
+  position = name_position(typed, offset)
   name = typed.trim_chars(looks.spaces)
   if name.is_empty() { fail Mistake { position, problem: :missing_name } }
   looks.named(name) else fail Mistake { position, problem: :unknown_name(name) }
 }
+
+fn name_position(typed: Str, offset: Size) -> Int { offset + typed.bytes.skip(0, looks.spaces) + 1 }
 
 // The way back from `parent`, with the loci in the usual order.
 pub fn written(dog: Dog) -> Text {

@@ -65,3 +65,32 @@ test "whatever follows a look's start, a mistake's position is inside it or just
     return
   }
 }
+
+fn puppies_reading(had: [Text]) -> Text {
+  found = puppies(had) catch e {
+    return "{e.source} at {e.mistake.position}: {e.mistake.problem.message()}"
+  }
+
+  found.map(puppy => "{puppy.look.name()} {puppy.source} at {puppy.position}").join(", ")
+}
+
+test "puppies have commas between them, and may be in several lists" {
+  expect puppies_reading([]) == ""
+  expect puppies_reading([" Black,red ,  blue  merle", "liver"])
+    == "black 0 at 2, red 0 at 8, blue merle 0 at 15, liver 1 at 1"
+}
+
+test "a puppy's unknown or missing name is rejected at its position in its own list" {
+  expect puppies_reading(["black", "red, tan"]) == "1 at 6: unknown coat name \"tan\""
+  expect puppies_reading(["looks black"]) == "0 at 1: unknown coat name \"looks black\""
+  expect puppies_reading(["black; BB"]) == "0 at 1: unknown coat name \"black; BB\""
+  expect puppies_reading([each("", ",red")]) == "0 at 1: expected a coat's name"
+  expect puppies_reading([each("red, ", "red, ,red")]) == "0 at 6: expected a coat's name"
+}
+
+test "there may be 20 puppies in all, and no more" {
+  ten = "red,".repeat(9) + "red"
+  expect puppies([ten, ten]).size == 20
+  expect puppies_reading([ten, ten, "red"]) == "2 at 1: more than 20 puppies in all"
+  expect puppies_reading(["{ten},{ten},red"]) == "0 at 81: more than 20 puppies in all"
+}

@@ -122,6 +122,35 @@ pub fn can_exist(dog: Dog) -> Bool {
   Feature.all.all(feature => not gametes_by_genotype(dog, feature).is_empty())
 }
 
+// Returns the index of the first puppy that can't go with those before it, if there is one.
+pub fn first_impossible(family: Family) -> Size? {
+  spec mother = family.mother
+  spec father = family.father
+  claim (result is none)
+    == (family.puppies.size == 0 or mendel.weight(mother, father, family.puppies) > 0)
+  claim if result is some(at) {
+    at < family.puppies.size
+      and mendel.weight(mother, father, family.puppies[..at + 1]) == 0
+      and every earlier in 0..at {
+        mendel.weight(mother, father, family.puppies[..earlier + 1]) > 0
+      }
+  }
+
+  if family.puppies.is_empty() or can_have(family.mother, family.father, family.puppies) {
+    return none
+  }
+
+  for at in 0..family.puppies.size - 1 {
+    if not can_have(family.mother, family.father, family.puppies[..at + 1]) { return at }
+  }
+
+  family.puppies.size - 1
+}
+
+fn can_have(mother: Dog, father: Dog, puppies: [Look]) -> Bool {
+  Feature.all.all(feature => weight(mother, father, puppies, feature) > 0)
+}
+
 fn total(numbers: [Nat]) -> Nat {
   var sum = Nat.zero()
   for number in numbers { sum = sum.add(number) }

@@ -268,3 +268,17 @@ test "a red parent's chance of hiding merle is the model's, and no other has one
   expect hidden_merle(father, mother, family.puppies).map(chance.fraction_text)
     == if father.look?.pattern == :red { his } else { none }
 }
+
+test "the first puppy that no pair could have had is the model's" (seed: u64) {
+  family = any_family(seed)
+  expect can_exist(family.mother) == (not fitting(family.mother).is_empty())
+
+  // Each puppy in turn rules out the pairs that can't have one like it.
+  var pairs = weighed_pairs(Family { ..family, puppies: [] })
+  expected = family.puppies.find_where(puppy => {
+    pairs.retain(pair => pair.cells.any((coat, _) => visible_name(coat) == puppy.name()))
+    pairs.is_empty()
+  })
+
+  expect first_impossible(family) == expected
+}

@@ -18,19 +18,24 @@ import ./typos
 // A parent may instead be the word looks and a coat's name, as the list prints it but with no
 // "(hidden ...)" part. A semicolon and any tested loci may follow, as in "looks red; B/b".
 //
+// Give --had the names of up to 20 puppies that these two have had, as in "black, black, liver".
+// Give whole litters, since picking unusual puppies skews the chances.
+//
 // The picture is an SVG, so its name must end in .svg. It replaces any file of that name.
 // If --out is repeated, the last name is used.
 data Options {
-  mother: cli.AnyText,  // her genotype or looks, in quotes
-  father: cli.AnyText,  // his genotype or looks, in quotes
-  out: List<SvgFile>,   // where to save the picture (litter.svg if not given)
+  mother: cli.AnyText,     // her genotype or looks, in quotes
+  father: cli.AnyText,     // his genotype or looks, in quotes
+  had: List<cli.AnyText>,  // their earlier puppies, with commas between
+  out: List<SvgFile>,      // where to save the picture (litter.svg if not given)
 }
 
 // The genotypes are AnyText so that one like "-/e" is rejected with its position, and not as an
 // unknown option. That leaves mistyped options to typos.stet, which has to know of any new one.
+// `had` is AnyText for the same reason.
 // `out` is a List so that every name that's given is checked, and not just the last.
 Options is cli.Cli {
-  mother as "MOTHER", father as "FATHER", out as "-o --out FILE"
+  mother as "MOTHER", father as "FATHER", had as "--had PUPPIES", out as "-o --out FILE"
 }
 
 type SvgFile = cli.File
@@ -66,6 +71,25 @@ fn read_parent(whose: Str, typed: Str) -> Dog? {
   }
 }
 
+fn had_texts(options: Options) -> List<Text> { options.had.map(it => "{it.text()}") }
+
+// Returns none after printing what's wrong.
+fn read_family(options: Options) -> Family? {
+  claim if result is some(family) { describes(options, family) }
+  claim if are_valid(options) { result is not none }
+
+  mother = read_parent("mother", options.mother.text())
+  father = read_parent("father", options.father.text())
+  had = had_texts(options)
+  {
+    puppies = description.puppies(had)
+    description.family_of(try mother, try father, puppies)
+  } catch e {
+    io.print_error("coats: {report.rejection("--had", had[e.source], e.mistake)}")
+    return none
+  }
+}
+
 fn print_list(outcomes: [litter.Outcome], notes: [Text]) {
   claim if succeeds { io.printed() == report.listing(outcomes, notes) }
 
@@ -74,7 +98,7 @@ fn print_list(outcomes: [litter.Outcome], notes: [Text]) {
 }
 
 fn main() -> u8 {
-  // Nothing is saved unless both parents were accepted.
+  // Nothing is saved unless both parents and all the puppies were accepted.
   claim before io.save_or_print(_, _) {
     any cli.read<Options>(_, _, _, _, _) returned options { are_valid(options) }
   }
@@ -88,7 +112,7 @@ fn main() -> u8 {
   claim never uses files except [io.save_or_print]
   claim never uses Stdout except [print_list, io.save_or_print, cli.read, cli.report]
 
-  // What's printed and drawn is the litter of the parents that were typed.
+  // What's printed and drawn is the next litter of the family that was typed.
   claim before print_list(outcomes, _) {
     any cli.read<Options>(_, _, _, _, _) returned options { is_litter(outcomes, options) }
   }
@@ -103,7 +127,7 @@ fn main() -> u8 {
   // The command line is always read, unless it has a mistyped option.
   claim cli.read<Options> called or typos.complaint returned some(_)
 
-  // Two valid parents are never turned away: it succeeds unless printing or saving fails.
+  // A valid family is never turned away: it succeeds unless printing or saving fails.
   claim not (any cli.read<Options>(_, _, _, _, _) returned options { are_valid(options) })
     or result == 0
     or print_list failed _
@@ -114,20 +138,13 @@ fn main() -> u8 {
   }
 
   options = cli.read<Options>("coats") catch e { return refuse(e) }
-  (some(mother), some(father)) = (
-    read_parent("mother", options.mother.text()),
-    read_parent("father", options.father.text()),
-  ) else return 2
-
-  family = Family { mother, father, puppies: [] }
+  family = read_family(options) else return 2
   outcomes = litter.cross(family)
   notes = report.notes(outcomes, family)
   print_list(outcomes, notes) catch e { return io.report(1, "coats: the list is incomplete: {e}") }
 
-  captions =
-    ["Mother: {description.written(mother)}", "Father: {description.written(father)}"] + notes
   path: Path = if options.out.last() is some(file) { file.path() } else { "litter.svg" }
-  picture = sheet.svg(outcomes, captions)
+  picture = sheet.svg(outcomes, report.captions(family) + notes)
   io.save_or_print(path, add => add(picture)) catch e {
     return io.report(1, "coats: the picture wasn't saved: {e}")
   }
@@ -138,12 +155,22 @@ fn main() -> u8 {
 spec fn is_svg_name(name: [u8]) -> Bool { name is [.., '.', 's' | 'S', 'v' | 'V', 'g' | 'G'] }
 
 spec fn are_valid(options: Options) -> Bool {
-  description.parent(options.mother.text()) succeeds
-    and description.parent(options.father.text()) succeeds
+  description.parent(options.mother.text()) returns mother
+    and description.parent(options.father.text()) returns father
+    and description.puppies(had_texts(options)) returns puppies
+    and description.family_of(mother, father, puppies) succeeds
+}
+
+spec fn describes(options: Options, family: Family) -> Bool {
+  description.parent(options.mother.text()) returns mother
+    and description.parent(options.father.text()) returns father
+    and description.puppies(had_texts(options)) returns puppies
+    and description.family_of(mother, father, puppies) returns typed
+    and family == typed
 }
 
 spec fn is_litter(outcomes: [litter.Outcome], options: Options) -> Bool {
-  description.parent(options.mother.text()) returns mother
-    and description.parent(options.father.text()) returns father
-    and outcomes == litter.cross(Family { mother, father, puppies: [] })
+  any family: Family {
+    describes(options, family) and outcomes == litter.cross(family)
+  }
 }

@@ -279,7 +279,7 @@ test "each typo of each option in the help is named, wherever it stands" with sc
     before = all_files()
     help = run_command("--help").stdout
     options = help.words().filter_map(word => word.strip_prefix("--"))
-    expect options.has("out") and options.has("help")
+    expect options.has("out") and options.has("had") and options.has("help")
     for option in Set.of(options.map(word => "{word}")) {
       for typo in typos_of(option) {
         for line in [
@@ -436,5 +436,108 @@ test "hidden merle is only noted for a parent that looks red, and may have it" w
     mother = each("looks red; mm", "ee BB DD KBKB aa M|m/m", "looks blue merle")
     result = run_command("'{mother}' {black}")
     expect result.exit_code == 0 and not result.stdout.contains("hiding")
+  })
+}
+
+test "puppies without merle make a red parent's less likely" with scenarios {
+  with_tool(() => {
+    parents = "'EE BB DD kyky atat mm' 'looks red; BB DD kyky atat'"
+    had = "'black with tan points, black with tan points,black with tan points'"
+    expect run_command("{parents} --had {had}").stdout == """
+      9/10  90.0%  black with tan points
+      1/10  10.0%  blue merle with tan points
+
+      The father's chance of hiding merle is 1/5.
+      {untested}
+
+      """
+  })
+}
+
+test "no puppies clear a red dog of merle, and red ones say nothing of it" with scenarios {
+  with_tool(() => {
+    blacks = run_command("'looks red' 'looks black' --had {"black,".repeat(19)}black").stdout
+    expect blacks.contains("The mother's chance of hiding merle is 1/524289.")
+    reds = run_command("'looks red' 'looks red' --had {"red,".repeat(19)}red").stdout
+    expect reds.count("chance of hiding merle is 3/4.") == 2
+  })
+}
+
+test "--had may be repeated, and works with plain genotypes" with scenarios {
+  with_tool(() => {
+    dog = "'EE B/B|b DD kyky atat mm'"
+    had = "--had 'black with tan points' {each("--had ", "--had=")}'Black with Tan Points'"
+    expect run_command("{dog} {dog} {had}").stdout == """
+      73/76  96.1%  black with tan points
+       3/76   3.9%  liver with tan points
+
+      The alternatives of each either-or are counted as equally likely.
+
+      """
+    picture = read_file("litter.svg") else panic("it wasn't saved")
+    expect picture.contains(">Earlier puppies: black with tan points, black with tan points<")
+  })
+}
+
+test "the order of the puppies changes no chance" with scenarios {
+  with_tool(() => {
+    parents = "'looks red; B/b' 'looks black'"
+    result = run_command("{parents} --had 'black, black, liver merle, red'")
+    expect result.exit_code == 0
+    expect run_command("--had 'red, black' {parents} --had 'liver merle, black'") == result
+  })
+}
+
+test "twenty puppies give long fractions, and a chance that's all but certain" with scenarios {
+  with_tool(() => {
+    had = "'{"black, ".repeat(19)}black'"
+    expect run_command("'looks black; EE KBKB' 'looks lilac; EE KBKB' --had {had}").stdout == """
+      1099513724929/1099515822084  >99.9%  black
+            1048577/1099515822084   <0.1%  blue
+            1048577/1099515822084   <0.1%  liver
+                  1/1099515822084   <0.1%  lilac
+
+      {untested}
+
+      """
+  })
+}
+
+test "the first puppy that can't go with those before it is named" with scenarios {
+  with_tool(() => {
+    parents = "'ee BB DD kyky AyAy mm' 'Em|E/e BB DD kyky AyAy mm'"
+    stderr = """
+      coats: --had, position 25: these parents can't have had puppy 3, "sable", as well as those before it
+        sable with a mask, red, sable
+                                ^
+
+      """
+    expect run_command("{parents} --had 'sable with a mask, red, sable'")
+      == CommandResult { exit_code: 2, stderr }
+    expect run_command("{parents} --had sable --had 'red, liver, blue'").stderr
+      .starts_with("coats: --had, position 6: these parents can't have had puppy 3, \"liver\"")
+    expect run_command("{black} {black} --had liver").stderr
+      .starts_with("coats: --had, position 1: these parents can't have had puppy 1, \"liver\"\n")
+    expect read_file("litter.svg") is none
+  })
+}
+
+test "a wrong --had is refused, and is reported beside a parent's mistake" with scenarios {
+  with_tool(() => {
+    had = each("''", "tan", "-black", "--otu", "{"black,".repeat(20)}black")
+    result = run_command("{black} {black} --had {had}")
+    expect result.exit_code == 2 and result.stdout == "" and read_file("litter.svg") is none
+    expect result.stderr.starts_with("coats: --had, position ")
+      and not result.stderr.contains(".svg")
+
+    both = run_command("{black} looks --had {had}").stderr
+    expect both.starts_with("coats: father's look") and both.ends_with(result.stderr)
+  })
+}
+
+test "--hda suggests --had" with scenarios {
+  with_tool(() => {
+    expect run_command("{black} {black} --hda black")
+      == refusal("unknown option --hda. Did you mean --had?")
   })
 }

@@ -1,5 +1,6 @@
 // Reads a genotype as a person types it, such as "E/e Bb D/D|d ky/ky at/a M/m".
 import scan { Scanner }
+import ./family
 import ./genes { Allele, Choice, Gene, Locus, Parent }
 import ./grammar { are_alternatives, has_locus, is_between_words, reads_as, spelled, spells }
 import ./mistakes { is_end_of_choice, is_end_of_symbol, is_joined_pair, symbol_at }
@@ -17,6 +18,8 @@ pub type Problem =
   | missing_name
   | unknown_name(Text)
   | tests_dont_fit
+  | too_many_puppies
+  | impossible_puppy(number: Int, name: Text)
 
 // The position counts characters, from 1.
 pub data Mistake { position: Int, problem: Problem }
@@ -334,6 +337,10 @@ pub fn Problem.message(self) -> Text {
     :missing_name => "expected a coat's name"
     :unknown_name(name) => "unknown coat name \"{name}\""
     :tests_dont_fit => "these tests can't fit a dog of that look"
+    :too_many_puppies => "more than {family.max_puppies} puppies in all"
+    :impossible_puppy(1, name) => "these parents can't have had puppy 1, \"{name}\""
+    :impossible_puppy(number, name) =>
+      "these parents can't have had puppy {number}, \"{name}\", as well as those before it"
   }
 }
 

@@ -2,6 +2,7 @@
 import printf
 import ./chance
 import ./coat
+import ./description
 import ./family { Family }
 import ./genes { Locus }
 import ./litter { Outcome }
@@ -64,6 +65,19 @@ pub fn notes(outcomes: [Outcome], family: Family) -> List<Text> {
   }
 
   remarks
+}
+
+// What was typed, for the top of the picture.
+pub fn captions(family: Family) -> List<Text> {
+  var given: List<Text> = [
+    "Mother: {description.written(family.mother)}",
+    "Father: {description.written(family.father)}",
+  ]
+  if not family.puppies.is_empty() {
+    given.push("Earlier puppies: {family.puppies.map(puppy => puppy.name()).join(", ")}")
+  }
+
+  given
 }
 
 // Says what's wrong, and points at it in what was typed.

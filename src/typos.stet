@@ -1,7 +1,7 @@
 // Finds a mistyped option. A genotype may start with a dash, so std/cli would take it for one.
 import unicode
 
-const options: List<Text> = ["--out", "--help"]
+const options: List<Text> = ["--out", "--help", "--had"]
 
 // Says what's wrong with the first argument that looks like an option, but isn't one.
 pub fn complaint(arguments: [Text]) -> Text? {
@@ -9,17 +9,18 @@ pub fn complaint(arguments: [Text]) -> Text? {
   claim if result is not none {
     any argument in arguments {
       argument.starts_with("--")
-        and argument is not "--" | "--help" | "--out"
+        and argument is not "--" | "--help" | "--out" | "--had"
         and not argument.starts_with("--out=")
+        and not argument.starts_with("--had=")
     }
   }
 
-  var is_file = false
+  var is_value = false
   for argument in arguments {
-    if is_file {
-      is_file = false
-    } else if argument is "-o" | "--out" {
-      is_file = true
+    if is_value {
+      is_value = false
+    } else if argument is "-o" | "--out" | "--had" {
+      is_value = true
     } else if argument == "--" {
       return none
     } else if argument.starts_with("--help=") {
