@@ -541,3 +541,17 @@ test "--hda suggests --had" with scenarios {
       == refusal("unknown option --hda. Did you mean --had?")
   })
 }
+
+test "a long fraction is left off its card, unless there are just two genotypes" with scenarios {
+  with_tool(() => {
+    mother = "'E|e|Em/Em b/B|b D|d/D kbr/kbr|ky|KB aw|a|at|Ay/a|at|Ay M|m/M|m'"
+    father = "'e|E/E B/b|B D|d/D|d ky|kbr/kbr|KB|ky Ay|at|aw|a/at|Ay|a M|m/M|m'"
+    had = each("", "--had black")
+    rows =
+      run_command("{mother} {father} {had}").stdout.cut_text("\n\n").0.lines().map(it => "{it}")
+    fractions = rows.filter_map(row => row.words().first())
+    longest = fractions.max_by(it => it.size) else panic("nothing is listed")
+    picture = read_file("litter.svg") else panic("it wasn't saved")
+    expect longest.size > 16 and picture.contains(longest) == (had == "")
+  })
+}

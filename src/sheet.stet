@@ -1,7 +1,7 @@
 // Lays out a litter's labeled swatches as one SVG picture.
 import crc
 import markup
-import ./chance
+import ./chance { Chance }
 import ./coat
 import ./layout { Layout, caption_baseline, card_height, card_width, line_height, margin }
 import ./litter { Outcome }
@@ -11,17 +11,34 @@ import ./portrait
 // As many characters of a name as fit across a card.
 const name_width = 26
 
-// `captions` are lines of text for the top of the picture.
-pub fn svg(outcomes: [Outcome], captions: [Text]) -> Text {
-  claim result == drawing(outcomes, captions).xml()
+// As many characters of a caption as fit across the narrowest sheet. A whole genotype does.
+const caption_width = 88
 
-  drawing(outcomes, captions).xml()
+// As many characters of a fraction and its percentage as fit across a card.
+const odds_width = 23
+
+// Which cards have their fraction. Each has its percentage.
+pub type Fractions = on_every_card | where_they_fit
+
+// `captions` are for the top of the picture, and a long one takes several lines.
+pub fn svg(outcomes: [Outcome], captions: [Text], fractions: Fractions = :where_they_fit) -> Text {
+  claim result == drawing(outcomes, caption_lines(captions), fractions).xml()
+
+  drawing(outcomes, caption_lines(captions), fractions).xml()
 }
 
-fn drawing(outcomes: [Outcome], captions: [Text]) -> Html {
+fn caption_lines(captions: [Text]) -> List<Text> {
+  captions.flat_map(caption => wrap(caption, caption_width))
+}
+
+fn drawing(outcomes: [Outcome], captions: [Text], fractions: Fractions) -> Html {
   // Every outcome's card is in the picture, at the place that the layout gives it.
   claim every at, outcome in outcomes {
-    if placed_card(outcome, Layout(outcomes.size, captions.size).corner(at)) returns placed {
+    if placed_card(
+      outcome,
+      Layout(outcomes.size, captions.size).corner(at),
+      fractions,
+    ) returns placed {
       result.text().contains(placed.text())
     }
   }
@@ -34,12 +51,12 @@ fn drawing(outcomes: [Outcome], captions: [Text]) -> Html {
 
   for at, outcome in outcomes {
     invariant every done in 0..at {
-      if placed_card(outcomes[done], sheet.corner(done)) returns placed {
+      if placed_card(outcomes[done], sheet.corner(done), fractions) returns placed {
         parts.text().contains(placed.text())
       }
     }
 
-    parts.add(placed_card(outcome, sheet.corner(at)))
+    parts.add(placed_card(outcome, sheet.corner(at), fractions))
   }
 
   page(sheet.width(), sheet.height(), portrait.definitions(), parts)
@@ -61,15 +78,15 @@ fn page(width: Int, height: Int, definitions: Html, parts: Html) -> Html {
     """
 }
 
-fn placed_card(outcome: Outcome, corner: layout.Corner) -> Html {
-  claim result.text().contains(card(outcome).text())
+fn placed_card(outcome: Outcome, corner: layout.Corner, fractions: Fractions) -> Html {
+  claim result.text().contains(card(outcome, fractions).text())
   claim result.text()
     .starts_with("<g class='outcome' transform='translate({corner.x} {corner.y})'>")
 
-  "<g class='outcome' transform='translate({corner.x} {corner.y})'>\n{card(outcome)}\n</g>\n"
+  "<g class='outcome' transform='translate({corner.x} {corner.y})'>\n{card(outcome, fractions)}\n</g>\n"
 }
 
-fn card(outcome: Outcome) -> Html {
+fn card(outcome: Outcome, fractions: Fractions) -> Html {
   // Patches are drawn just for a coat that carries merle, and isn't recessive red.
   claim (portrait.patches_layer called)
     == (outcome.coat.merle is not :absent and outcome.coat.pattern is not :red)
@@ -84,7 +101,7 @@ fn card(outcome: Outcome) -> Html {
 
   center = card_width / 2
   var labels = List<Html>()
-  for at, line in wrap(outcome.coat.name()) {
+  for at, line in wrap(outcome.coat.name(), name_width) {
     labels.push("<text x='{center}' y='{255 + at * line_height}' font-size='14'>{line}</text>")
   }
 
@@ -96,7 +113,7 @@ fn card(outcome: Outcome) -> Html {
   }
 
   seed = crc.crc32(0, outcome.coat.name())  // So a coat looks the same in every litter.
-  odds = "{chance.fraction_text(outcome.chance)} ({chance.percent_text(outcome.chance)})"
+  odds = odds_text(outcome.chance, fractions)
   """
     <rect width="{card_width}" height="{card_height}" rx="6" fill="#fff" stroke="#d8d2c4"/>
     <rect x="8" y="8" width="{card_width - 16}" height="{portrait.size + 4}" rx="4" fill="#c9ddd3"/>
@@ -110,10 +127,16 @@ fn card(outcome: Outcome) -> Html {
     """
 }
 
-fn wrap(name: Str) -> List<Text> {
+fn odds_text(odds: Chance, fractions: Fractions) -> Text {
+  percent = chance.percent_text(odds)
+  both = "{chance.fraction_text(odds)} ({percent})"
+  if fractions is :on_every_card or both.size <= odds_width { both } else { percent }
+}
+
+fn wrap(text: Str, width: Int) -> List<Text> {
   var lines = List<Text>(), line = ""
-  for word in name.words() {
-    if line.size + 1 + word.size > name_width { lines.push(replace(edit line, "")) }
+  for word in text.words() {
+    if line.size + 1 + word.size > width { lines.push(replace(edit line, "")) }
     if not line.is_empty() { line.push(' ') }
     line.add(word)
   }

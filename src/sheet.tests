@@ -12,7 +12,7 @@ test "each card has its coat's name and chance, and a warning just if it's a dou
   expect all.size == coats.size
   for at, card in all {
     expect card.contains(">1/16 (6.3%)<")
-    expect wrap(coats[at].name()).all(line => card.contains(">{line}<"))
+    expect wrap(coats[at].name(), name_width).all(line => card.contains(">{line}<"))
     expect card.contains("Health warning") == (coats[at].merle is :double)
   }
 }
@@ -47,7 +47,7 @@ test "patches are drawn on merles that aren't red, and on no other card" {
 
 test "every name fits on a card's three lines" {
   for coat in all_coats() {
-    lines = wrap(coat.name())
+    lines = wrap(coat.name(), name_width)
     expect lines.join(" ") == coat.name()
     expect lines.size <= 3 and lines.all(line => line.size <= name_width)
   }
@@ -105,4 +105,20 @@ test "a coat gets the same patches in every litter, and another coat gets others
   both = cards([coat.Coat { ..merle, pigment: :liver }, merle])
   expect between(both[1], " d='", "'") == alone
   expect between(both[0], " d='", "'") != alone
+}
+
+test "a fraction that's too long for its card is left off, and the percentage stays" {
+  expect odds_text(chance.of(1_000_000, 3_000_001), :where_they_fit) == "1000000/3000001 (33.3%)"
+  expect odds_text(chance.of(9_999_998, 9_999_999), :where_they_fit) == ">99.9%"
+  expect odds_text(chance.of(9_999_998, 9_999_999), :on_every_card) == "9999998/9999999 (>99.9%)"
+}
+
+test "a long caption goes on to more lines, which are above the cards" {
+  caption = "Earlier puppies: {"double lilac wolf sable brindle merle with a mask, ".repeat(19)}red"
+  picture = svg([Outcome { coat: all_coats()[0], chance: chance.of(1, 1) }], [caption, "last"])
+  lines = between(picture, "font-size='13'>", "<")
+  expect lines.join(" ") == "{caption} last" and lines.all(line => line.size <= caption_width)
+
+  card = area_of(picture.replace("'", "\"").split_text("class=\"outcome\"")[1])
+  expect caption_baseline(lines.size - 1) < card.top
 }

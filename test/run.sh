@@ -36,3 +36,18 @@ ln -s litter.svg link.svg
 "$PROGRAM" "$black" "$black" --out link.svg > list
 test -L link.svg
 test "$(grep -c "class='outcome'" litter.svg)" = 1
+
+# The most work that a command can ask for: twenty puppies, of parents that may be anything.
+had='black, red, liver merle, sable, brindle, lilac with tan points, blue sable'
+had="$had, $had, black, blue, double blue merle, black, black, black"
+for mother in "$unknown" 'looks red'; do
+    "$PROGRAM" "$mother" "$unknown" --had "$had" > list
+    python3 - <<'PYTHON'
+from fractions import Fraction
+
+rows = open("list").read().split("\n\n")[0].splitlines()
+chances = [Fraction(row.split()[0]) for row in rows]
+assert sum(chances) == 1 and chances == sorted(chances, reverse=True)
+assert [row.split()[0] for row in rows] == [str(chance) for chance in chances]
+PYTHON
+done

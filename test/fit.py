@@ -1,0 +1,76 @@
+#!/usr/bin/env python3
+# Has Chromium lay out pictures with long captions and fractions, and checks that none is cut off.
+import html
+import json
+import os
+import re
+import shutil
+import subprocess
+import sys
+
+browser = shutil.which("chromium") or shutil.which("chromium-browser")
+if browser is None:
+    open(os.environ["SKIP_FILE"], "w").write("Chromium isn't installed")
+    sys.exit(0)
+
+LONGEST = "double lilac wolf sable brindle merle with a mask"
+TESTS = "Em/Em b/b d/d kbr|KB|ky/kbr aw/aw M/M"
+COMMANDS = [
+    # One card, so the sheet is as narrow as it gets.
+    [f"looks {LONGEST}; {TESTS}"] * 2 + ["--had", ", ".join([LONGEST] * 20)],
+    ["looks red", "looks black", "--had", ", ".join(["black", "red", "blue merle", "sable"] * 5)],
+    ["looks red; Bb", "looks black", "--had", "black, black, liver"],
+    ["looks black; EE KBKB", "looks lilac; EE KBKB", "--had", ", ".join(["black"] * 9)],
+]
+
+SCRIPT = """
+const box = element => element.getBoundingClientRect().toJSON()
+const label = text => ({ text: text.textContent, ...box(text) })
+document.body.textContent = JSON.stringify([...document.querySelectorAll("svg")].map(svg => ({
+  sheet: box(svg),
+  captions: [...svg.querySelectorAll(":scope > text")].slice(1).map(label),
+  cards: [...svg.querySelectorAll(".outcome")].map(card =>
+    ({ frame: box(card.querySelector("rect")), odds: label(card.querySelector("text")) })),
+})))
+"""
+
+lists = []
+with open("fit.html", "w") as page:
+    page.write("<body>")
+    for command in COMMANDS:
+        line = [os.environ["PROGRAM"], *command, "--out", "fit.svg"]
+        lists.append(subprocess.run(line, check=True, capture_output=True, text=True).stdout)
+        page.write(open("fit.svg").read())
+    page.write(f"<script>{SCRIPT}</script>")
+
+flags = ["--headless", "--no-sandbox", "--user-data-dir=fit-profile"]
+shown = subprocess.run(
+    [browser, *flags, "--dump-dom", "file://" + os.path.abspath("fit.html")],
+    check=True, capture_output=True, text=True, timeout=120,
+).stdout
+pictures = json.loads(html.unescape(re.search("<body>(.*)</body>", shown, re.S)[1]))
+assert len(pictures) == len(COMMANDS)
+
+
+def is_across(label, area):
+    return area["left"] < label["left"] and label["right"] < area["right"]
+
+
+has_fraction = set()
+for (mother, father, _, had), listed, picture in zip(COMMANDS, lists, pictures):
+    rows, notes = (part.splitlines() for part in listed.split("\n\n"))
+    captions = [f"Mother: {mother}", f"Father: {father}", f"Earlier puppies: {had}", *notes]
+    words = " ".join(caption["text"] for caption in picture["captions"])
+    assert words.replace("/", "") == " ".join(captions).replace("/", ""), words
+    for caption in picture["captions"]:
+        assert is_across(caption, picture["sheet"]), caption
+        assert caption["bottom"] < picture["cards"][0]["frame"]["top"], caption
+
+    assert len(picture["cards"]) == len(rows)
+    for card, row in zip(picture["cards"], rows):
+        fraction, percent = row.split()[:2]
+        assert card["odds"]["text"] in [f"{fraction} ({percent})", percent], row
+        assert is_across(card["odds"], card["frame"]), row
+        has_fraction.add("/" in card["odds"]["text"])
+
+assert has_fraction == {True, False}
