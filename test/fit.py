@@ -36,7 +36,8 @@ document.body.textContent = JSON.stringify([...document.querySelectorAll("svg")]
 
 lists = []
 with open("fit.html", "w") as page:
-    page.write("<body>")
+    # This is about the widest font that a reader may have as sans-serif.
+    page.write("<style>svg { font-family: 'DejaVu Sans', sans-serif }</style><body>")
     for command in COMMANDS:
         line = [os.environ["PROGRAM"], *command, "--out", "fit.svg"]
         lists.append(subprocess.run(line, check=True, capture_output=True, text=True).stdout)
