@@ -148,7 +148,7 @@ pub fn first_impossible(family: Family) -> Size? {
 }
 
 fn can_have(mother: Dog, father: Dog, puppies: [Look]) -> Bool {
-  Feature.all.all(feature => weight(mother, father, puppies, feature) > 0)
+  Feature.all.all(feature => has_weight(mother, father, puppies, feature))
 }
 
 fn total(numbers: [Nat]) -> Nat {
@@ -183,6 +183,13 @@ fn weight(mother: Dog, father: Dog, puppies: [Look], feature: Feature) -> i128 {
   sires = gametes_by_genotype(father, feature)
   gametes_by_genotype(mother, feature)
     .sum(eggs => sires.sum(sperm => ways_to_have(offspring(eggs, sperm), feature, puppies)))
+}
+
+// Unlike `weight`, this stops at the first pair that counts.
+fn has_weight(mother: Dog, father: Dog, puppies: [Look], feature: Feature) -> Bool {
+  sires = gametes_by_genotype(father, feature)
+  gametes_by_genotype(mother, feature)
+    .any(eggs => sires.any(sperm => ways_to_have(offspring(eggs, sperm), feature, puppies) > 0))
 }
 
 fn next_puppy(family: Family, feature: Feature) -> Weights {
