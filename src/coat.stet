@@ -20,6 +20,11 @@ pub type Agouti = tan_points | sable | wolf_sable
 pub type Merle = absent | single | double
 
 pub fn all_coats() -> List<Coat> {
+  claim every coat: Coat { result.has(coat) }
+  claim every i in 0..result.size {
+    every j in 0..i { result[i] != result[j] }
+  }
+
   var patterns: List<Pattern> = [:solid, :red], coats = List<Coat>()
   for agouti in Agouti.all {
     for has_brindle in [false, true] {
@@ -110,7 +115,10 @@ table pigment(is_brown: Bool, is_dilute: Bool) -> Pigment {
 }
 
 fn pattern(alleles: [Allele]) -> Pattern {
-  if has_two(alleles, :red) { return :red }
+  if has_two(alleles, :red) { :red } else { pattern_unless_red(alleles) }
+}
+
+pub fn pattern_unless_red(alleles: [Allele]) -> Pattern {
   if alleles.has(:dominant_black) { return :solid }
 
   agouti = agouti_of(alleles) else return :solid

@@ -1,6 +1,6 @@
 // Shows that a family's weight is the product of a weight for each feature. Most of the terms here
 // are those of mendel.stet, going by just some loci. Nothing here is built into the program.
-import ./coat { by_dominance, copies }
+import ./coat { Merle, copies }
 import ./family { Dog }
 import ./features { Feature }
 import ./genes { Allele, Locus }
@@ -380,5 +380,237 @@ proof fn others_dont_show(
 
   prove every allele: Allele {
     if feature_of(allele.locus) == feature { copies(whole, allele) == copies(own, allele) }
+  }
+}
+
+// The code goes by what each genotype that fits passes on, and by each pair's possible puppies.
+
+pub spec fn gametes(dog: Dog, loci: [Locus]) -> [[[Allele]]] {
+  genotypes(dog, loci).filter(it => fits(it, dog, loci)).map(it => picks.of(it))
+}
+
+pub spec fn ways_among(possible: [[Allele]], puppies: [Look], loci: [Locus]) -> Int {
+  claim result >= 0
+
+  last = puppies.last() else return 1
+  ways_among(possible, puppies[..puppies.size - 1], loci)
+    * possible.count(it => has_look(it, last, loci))
+}
+
+pub spec fn dam_weight(
+  eggs: [[Allele]],
+  sires: [[[Allele]]],
+  puppies: [Look],
+  loci: [Locus],
+) -> Int {
+  sires.sum(sperm => ways_among(picks.joined(eggs, sperm), puppies, loci))
+}
+
+pub spec fn weight_among(
+  dams: [[[Allele]]],
+  sires: [[[Allele]]],
+  puppies: [Look],
+  loci: [Locus],
+) -> Int {
+  dams.sum(eggs => dam_weight(eggs, sires, puppies, loci))
+}
+
+pub proof fn gametes_give_the_weight(mother: Dog, father: Dog, puppies: [Look], loci: [Locus]) {
+  claim weight(mother, father, puppies, loci)
+    == weight_among(gametes(mother, loci), gametes(father, loci), puppies, loci)
+
+  prove every dam in genotypes(mother, loci) {
+    genotypes(father, loci).sum(sire => pair_weight(dam, sire, mother, father, puppies, loci))
+      == if fits(dam, mother, loci) {
+        dam_weight(picks.of(dam), gametes(father, loci), puppies, loci)
+      } else {
+        0
+      }
+  } by {
+    gametes_give_the_dams_weight(dam, father, puppies, loci)
+  }
+
+  sums.of_kept(
+    genotypes(mother, loci),
+    it => fits(it, mother, loci),
+    it => picks.of(it),
+    eggs => dam_weight(eggs, gametes(father, loci), puppies, loci),
+  )
+}
+
+proof fn gametes_give_the_dams_weight(
+  dam: [[Allele]],
+  father: Dog,
+  puppies: [Look],
+  loci: [Locus],
+) {
+  claim dam_weight(picks.of(dam), gametes(father, loci), puppies, loci)
+    == genotypes(father, loci).sum(sire => if fits(sire, father, loci) {
+      ways_to_have(dam, sire, puppies, loci)
+    } else {
+      0
+    })
+
+  prove every sire in genotypes(father, loci) {
+    ways_to_have(dam, sire, puppies, loci)
+      == ways_among(picks.joined(picks.of(dam), picks.of(sire)), puppies, loci)
+  } by {
+    gametes_give_the_ways(dam, sire, puppies, loci)
+  }
+
+  sums.of_kept(
+    genotypes(father, loci),
+    it => fits(it, father, loci),
+    it => picks.of(it),
+    sperm => ways_among(picks.joined(picks.of(dam), sperm), puppies, loci),
+  )
+}
+
+proof fn gametes_give_the_ways(dam: [[Allele]], sire: [[Allele]], puppies: [Look], loci: [Locus]) {
+  decreases puppies.size
+  claim ways_to_have(dam, sire, puppies, loci)
+    == ways_among(picks.joined(picks.of(dam), picks.of(sire)), puppies, loci)
+
+  if puppies.last() is some(last) {
+    gametes_give_the_ways(dam, sire, puppies[..puppies.size - 1], loci)
+    count_is_sum(picks.of(dam), picks.of(sire), last, loci)
+  }
+}
+
+proof fn count_is_sum(eggs: [[Allele]], sperm: [[Allele]], puppy: Look, loci: [Locus]) {
+  decreases eggs.size
+  claim picks.joined(eggs, sperm).count(it => has_look(it, puppy, loci))
+    == eggs.sum(egg => sperm.sum(it => one_if_look(egg + it, puppy, loci)))
+
+  if eggs.size > 0 { count_is_sum(eggs[1..], sperm, puppy, loci) }
+}
+
+pub proof fn weight_among_is_positive(
+  dams: [[[Allele]]],
+  sires: [[[Allele]]],
+  puppies: [Look],
+  loci: [Locus],
+) {
+  claim weight_among(dams, sires, puppies, loci) >= 0
+  claim (weight_among(dams, sires, puppies, loci) > 0) == any eggs in dams {
+    any sperm in sires { ways_among(picks.joined(eggs, sperm), puppies, loci) > 0 }
+  }
+
+  sums.of_pairs_is_positive(
+    dams,
+    sires,
+    (eggs, sperm) => ways_among(picks.joined(eggs, sperm), puppies, loci),
+  )
+}
+
+// A family is possible just when each of its features is.
+pub proof fn weight_is_positive(mother: Dog, father: Dog, puppies: [Look]) {
+  claim mendel.weight(mother, father, puppies) >= 0
+  claim every feature: Feature { weight(mother, father, puppies, feature.loci()) >= 0 }
+  claim (mendel.weight(mother, father, puppies) > 0)
+    == every feature: Feature { weight(mother, father, puppies, feature.loci()) > 0 }
+
+  weight_is_product(mother, father, puppies)
+  prove every feature: Feature { weight(mother, father, puppies, feature.loci()) >= 0 } by {
+    gametes_give_the_weight(mother, father, puppies, feature.loci())
+    weight_among_is_positive(
+      gametes(mother, feature.loci()),
+      gametes(father, feature.loci()),
+      puppies,
+      feature.loci(),
+    )
+  }
+
+  product_is_positive(
+    weight(mother, father, puppies, Feature.extension.loci()),
+    weight(mother, father, puppies, Feature.brown.loci()),
+    weight(mother, father, puppies, Feature.dilute.loci()),
+    weight(mother, father, puppies, Feature.markings.loci()),
+    weight(mother, father, puppies, Feature.merle.loci()),
+  )
+}
+
+proof fn product_is_positive(a: Int, b: Int, c: Int, d: Int, e: Int) {
+  require a >= 0, b >= 0, c >= 0, d >= 0, e >= 0
+  claim a * b * c * d * e >= 0
+  claim (a * b * c * d * e > 0) == (a > 0 and b > 0 and c > 0 and d > 0 and e > 0)
+}
+
+// A dog whose hidden merle has come to light.
+pub spec fn seen_as(dog: Dog, look: Look, merle: Merle) -> Dog {
+  Dog { ..dog, look: Look { ..look, merle } }
+}
+
+// The other features multiply the weight with merle, and the whole weight, alike.
+pub proof fn merle_goes_by_its_locus(dog: Dog, mate: Dog, puppies: [Look], look: Look) {
+  require dog.look == look, look.merle is none
+
+  spec single = seen_as(dog, look, :single)
+  spec double = seen_as(dog, look, :double)
+  spec others = weight(dog, mate, puppies, [:extension, :brown, :dilute, :black, :agouti])
+  claim mendel.weight(dog, mate, puppies) == others * weight(dog, mate, puppies, [:merle])
+  claim mendel.weight_with_merle(dog, mate, puppies)
+    == others * (weight(single, mate, puppies, [:merle]) + weight(double, mate, puppies, [:merle]))
+
+  merle_is_single_or_double(dog, mate, puppies, look)
+  merle_splits_off(dog, mate, puppies)
+  merle_splits_off(single, mate, puppies)
+  merle_splits_off(double, mate, puppies)
+  merle_is_ignored(dog, mate, puppies, look, :single, [
+    :extension,
+    :brown,
+    :dilute,
+    :black,
+    :agouti,
+  ])
+  merle_is_ignored(dog, mate, puppies, look, :double, [
+    :extension,
+    :brown,
+    :dilute,
+    :black,
+    :agouti,
+  ])
+}
+
+proof fn merle_splits_off(dog: Dog, mate: Dog, puppies: [Look]) {
+  claim mendel.weight(dog, mate, puppies)
+    == weight(dog, mate, puppies, [:extension, :brown, :dilute, :black, :agouti])
+      * weight(dog, mate, puppies, [:merle])
+
+  all_loci_give_the_weight(dog, mate, puppies)
+  weight_splits(dog, mate, puppies, [:extension, :brown, :dilute, :black, :agouti], [:merle])
+}
+
+proof fn merle_is_ignored(
+  dog: Dog,
+  mate: Dog,
+  puppies: [Look],
+  look: Look,
+  merle: Merle,
+  loci: [Locus],
+) {
+  require dog.look == look, not loci.has(:merle)
+  claim weight(seen_as(dog, look, merle), mate, puppies, loci) == weight(dog, mate, puppies, loci)
+
+  prove genotypes(seen_as(dog, look, merle), loci) == genotypes(dog, loci)
+  prove every own in genotypes(dog, loci) {
+    fits(own, seen_as(dog, look, merle), loci) == fits(own, dog, loci)
+  }
+}
+
+proof fn merle_is_single_or_double(dog: Dog, mate: Dog, puppies: [Look], look: Look) {
+  require dog.look == look, look.merle is none
+
+  spec single = seen_as(dog, look, :single)
+  spec double = seen_as(dog, look, :double)
+  claim mendel.weight_with_merle(dog, mate, puppies)
+    == mendel.weight(single, mate, puppies) + mendel.weight(double, mate, puppies)
+
+  prove genotypes(single, Locus.all) == genotypes(dog, Locus.all)
+  prove genotypes(double, Locus.all) == genotypes(dog, Locus.all)
+  prove every own in genotypes(dog, Locus.all) {
+    (own.flat_map(pair => pair).has(:merle) and mendel.fits(own, dog))
+        == (mendel.fits(own, single) or mendel.fits(own, double))
+      and not (mendel.fits(own, single) and mendel.fits(own, double))
   }
 }

@@ -2,6 +2,7 @@
 // when it has all five of its features, so each can be worked out alone. There are too many pairs
 // of whole genotypes to try, about 94 million.
 import ./coat
+import ./factors
 import ./genes { Allele, Locus }
 import ./looks { Look }
 
@@ -20,6 +21,8 @@ pub fn Feature.loci(self) -> List<Locus> {
 
 // Whether a dog that has these alleles at the feature's loci could have the look.
 pub fn Feature.fits(self, alleles: [Allele], look: Look) -> Bool {
+  claim result == factors.has_look(alleles, look, @loci())
+
   shown = coat.of(alleles)
   match self {
     :extension => match look.pattern {
@@ -27,12 +30,14 @@ pub fn Feature.fits(self, alleles: [Allele], look: Look) -> Bool {
       :solid => shown.pattern is not :red
       :agouti(wanted) => shown.pattern is not :red and alleles.has(:mask) == wanted.has_mask
     }
-    :brown => (shown.pigment is :liver) == (look.pigment is :liver | :lilac)
-    :dilute => (shown.pigment is :blue) == (look.pigment is :blue | :lilac)
+    :brown => (shown.pigment is :liver | :lilac) == (look.pigment is :liver | :lilac)
+    :dilute => (shown.pigment is :blue | :lilac) == (look.pigment is :blue | :lilac)
     :markings => match look.pattern {
       :red => true
-      :solid => shown.pattern is :solid
-      :agouti(wanted) => shown.pattern == :agouti(coat.Markings { ..wanted, has_mask: false })
+      :solid => coat.pattern_unless_red(alleles) is :solid
+      :agouti(wanted) => coat.pattern_unless_red(alleles) is :agouti(own)
+        and own.agouti == wanted.agouti
+        and own.has_brindle == wanted.has_brindle
     }
     :merle => look.merle is none or look.merle == shown.merle
   }

@@ -1,6 +1,6 @@
 // Mendel's laws, and the weight of each pair of parents, as the claims on a litter state them. They
 // go through every pair of whole genotypes. Nothing here is built into the program.
-import ./coat { by_dominance }
+import ./coat { Coat, by_dominance }
 import ./family { Dog }
 import ./genes { Allele, Locus }
 import ./looks { Look }
@@ -51,6 +51,11 @@ pub spec fn has_look(alleles: [Allele], look: Look) -> Bool {
     and (look.merle is none or look.merle == coat.merle)
 }
 
+// The look that fits just this coat.
+pub spec fn only(coat: Coat) -> Look {
+  Look { pigment: coat.pigment, pattern: coat.pattern, merle: coat.merle }
+}
+
 // Each puppy inherits its alleles whatever the others did.
 pub spec fn ways_to_have(dam: [[Allele]], sire: [[Allele]], puppies: [Look]) -> Int {
   last = puppies.last() else return 1
@@ -64,6 +69,27 @@ pub spec fn ways(dam: [[Allele]], sire: [[Allele]], puppy: Look) -> Int {
   }))
 }
 
+pub spec fn exists(dog: Dog) -> Bool {
+  any genotype in genotypes(dog, Locus.all) { fits(genotype, dog) }
+}
+
+// Whether some pair of genotypes fits both dogs, and could have had all these puppies.
+pub spec fn any_pair_fits(mother: Dog, father: Dog, puppies: [Look]) -> Bool {
+  any dam in genotypes(mother, Locus.all) {
+    any sire in genotypes(father, Locus.all) {
+      fits(dam, mother)
+        and fits(sire, father)
+        and every puppy in puppies { can_have(dam, sire, puppy) }
+    }
+  }
+}
+
+pub spec fn can_have(dam: [[Allele]], sire: [[Allele]], puppy: Look) -> Bool {
+  any egg in picks.of(dam) {
+    any sperm in picks.of(sire) { has_look(egg + sperm, puppy) }
+  }
+}
+
 // As a parent that's typed as e/e does with e.
 pub spec fn always_passes(dog: Dog, allele: Allele) -> Bool {
   sides(dog, allele.locus) == [[allele], [allele]]
@@ -72,4 +98,9 @@ pub spec fn always_passes(dog: Dog, allele: Allele) -> Bool {
 // Whether what was typed of a dog's alleles leaves room for this one.
 pub spec fn may_have(dog: Dog, allele: Allele) -> Bool {
   any side in sides(dog, allele.locus) { side.has(allele) }
+}
+
+// Whether a dog may have an M by its typed alleles, and isn't seen to lack one.
+pub spec fn may_carry_merle(dog: Dog) -> Bool {
+  may_have(dog, :merle) and not (dog.look is some(look) and look.merle == :absent)
 }

@@ -106,3 +106,16 @@ pub proof fn of_pairs_is_positive<A: Exact>(hers: [A], his: [A], term: fn(A, A) 
 
   is_positive(hers, x => his.sum(y => term(x, y)))
 }
+
+pub proof fn of_kept<A: Exact, B: Exact>(
+  items: [A],
+  is_kept: fn(A) -> Bool,
+  change: fn(A) -> B,
+  term: fn(B) -> Int,
+) {
+  decreases items.size
+  claim items.filter(is_kept).map(change).sum(term)
+    == items.sum(item => if is_kept(item) { term(change(item)) } else { 0 })
+
+  if items.size > 0 { of_kept(items[1..], is_kept, change, term) }
+}
