@@ -6,6 +6,7 @@ import ./litter
 import ./looks { Look }
 import ./mendel
 import ./notation { Mistake, Problem }
+import ./possible
 
 pub fn parent(text: Str) -> Dog {
   // A valid genotype is never rejected, or taken for a look.
@@ -21,10 +22,14 @@ pub fn parent(text: Str) -> Dog {
   // A red's look says nothing about merle.
   claim if succeeds and result.look is some(look) { (look.merle is none) == (look.pattern is :red) }
 
+  // Some genotype fits it.
+  claim if succeeds { mendel.exists(result) }
+
   genes = notation.parse(text) catch mistake {
     return parent_by_looks(text, end_of_looks(text) else fail mistake)
   }
 
+  proof possible.genotype_exists(Dog { look: none, tests: genes })
   Dog { look: none, tests: genes }
 }
 
@@ -43,6 +48,7 @@ fn end_of_looks(text: Str) -> Size? {
 fn parent_by_looks(text: Str, start: Size) -> Dog {
   (name, loci) = text[start..].cut(';')
   look = read_name(name, start)
+  proof possible.look_exists(look)
   typed = loci else return Dog { look, tests: [] }
 
   semicolon = start + name.size + 1
@@ -64,6 +70,9 @@ pub data PuppyMistake { source: Size, mistake: Mistake }
 
 // `had` has the text of each --had.
 pub fn puppies(had: [Text]) -> List<Puppy> {
+  // So two valid genotypes are enough.
+  claim if had.size == 0 { succeeds and result.size == 0 }
+
   // A red puppy says nothing about merle.
   claim if succeeds {
     every puppy in result { (puppy.look.merle is none) == (puppy.look.pattern is :red) }
@@ -95,7 +104,12 @@ pub fn family_of(mother: Dog, father: Dog, earlier: [Puppy]) -> Family {
   claim succeeds
     == (earlier.size == 0 or mendel.weight(mother, father, earlier.map(it => it.look)) > 0)
 
+  claim if succeeds and mendel.exists(mother) and mendel.exists(father) {
+    litter.is_possible(result)
+  }
+
   family = Family { mother, father, puppies: earlier.map(puppy => puppy.look) }
+  proof possible.has_weight_if_any_pair_fits(mother, father, family.puppies)
   at = litter.first_impossible(family) else return family
   fail earlier[at].mistake(:impossible_puppy(at + 1, earlier[at].look.name()))
 }

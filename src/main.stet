@@ -75,7 +75,7 @@ fn had_texts(options: Options) -> List<Text> { options.had.map(it => "{it.text()
 
 // Returns none after printing what's wrong.
 fn read_family(options: Options) -> Family? {
-  claim if result is some(family) { describes(options, family) }
+  claim if result is some(family) { describes(options, family) and litter.is_possible(family) }
   claim if are_valid(options) { result is not none }
 
   mother = read_parent("mother", options.mother.text())
@@ -112,7 +112,8 @@ fn main() -> u8 {
   claim never uses files except [io.save_or_print]
   claim never uses Stdout except [print_list, io.save_or_print, cli.read, cli.report]
 
-  // What's printed and drawn is the next litter of the family that was typed.
+  // What's printed and drawn is the next litter of the family that was typed, and some pair of dogs
+  // fits that family, so the list isn't empty.
   claim before print_list(outcomes, _) {
     any cli.read<Options>(_, _, _, _, _) returned options { is_litter(outcomes, options) }
   }
@@ -174,6 +175,6 @@ spec fn describes(options: Options, family: Family) -> Bool {
 
 spec fn is_litter(outcomes: [litter.Outcome], options: Options) -> Bool {
   any family: Family {
-    describes(options, family) and outcomes == litter.cross(family)
+    describes(options, family) and litter.is_possible(family) and outcomes == litter.cross(family)
   }
 }

@@ -133,6 +133,71 @@ pub proof fn genotype_exists(dog: Dog) {
   prove mendel.fits(genotypes(dog, Locus.all)[0], dog)
 }
 
+// Any look fits some dog that has no tests.
+pub proof fn look_exists(look: Look) {
+  claim mendel.exists(Dog { look, tests: [] })
+
+  dog = Dog { look, tests: [] }
+  genotype = genotype_for(look)
+  prove every at, locus in Locus.all { picks.of(sides(dog, locus)).has(genotype[at]) } by {
+    prove genotype[at].size == 2
+      and genotype[at][0].locus == locus
+      and genotype[at][1].locus == locus
+    prove Allele.all.has(genotype[at][0]) and Allele.all.has(genotype[at][1])
+    picks.is_listed(genotype[at], sides(dog, locus))
+  }
+
+  picks.is_listed(genotype, Locus.all.map(locus => picks.of(sides(dog, locus))))
+  prove mendel.fits(genotype, dog)
+}
+
+spec fn genotype_for(look: Look) -> [[Allele]] {
+  opaque
+
+  claim result.size == 6 and every at, pair in result {
+    pair.size == 2 and pair[0].locus == Locus.all[at] and pair[1].locus == Locus.all[at]
+  }
+
+  claim mendel.has_look(result.flat_map(pair => pair), look)
+
+  (extension, black, agouti): (Allele, Allele, Allele) = match look.pattern {
+    :red => (:red, :not_black, :sable)
+    :solid => (:not_red, :dominant_black, :sable)
+    :agouti(markings) => (
+      if markings.has_mask { :mask } else { :not_red },
+      if markings.has_brindle { :brindle } else { :not_black },
+      match markings.agouti {
+        :sable => :sable
+        :wolf_sable => :wolf_sable
+        :tan_points => :tan_points
+      },
+    )
+  }
+
+  brown: Allele = if look.pigment is :liver | :lilac { :brown } else { :not_brown }
+  dilute: Allele = if look.pigment is :blue | :lilac { :dilute } else { :not_dilute }
+  first: Allele = if look.merle == :absent { :not_merle } else { :merle }
+  second: Allele = if look.merle == :double { :merle } else { :not_merle }
+  genotype: [[Allele]] = [
+    [extension, extension],
+    [brown, brown],
+    [dilute, dilute],
+    [black, black],
+    [agouti, agouti],
+    [first, second],
+  ]
+
+  alleles = genotype.flat_map(pair => pair)
+  prove every it: Allele {
+    copies(alleles, it)
+      == 2 * copies([extension, brown, dilute, black, agouti], it) + copies([first, second], it)
+  }
+
+  prove by_dominance(alleles).pigment == look.pigment by { cases look.pigment }
+  prove by_dominance(alleles).pattern == look.pattern by { cases look.pattern }
+  genotype
+}
+
 proof fn has_gametes(dog: Dog, loci: [Locus]) {
   claim every genotype in genotypes(dog, loci) { picks.of(genotype).size > 0 }
 
