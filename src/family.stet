@@ -11,7 +11,7 @@ pub fn Dog.gene(self, locus: Locus) -> Gene {
     else Gene { first: locus.alleles(), second: locus.alleles() }
 }
 
-// The weights in litter.stet could outgrow an i128 with more than 27 puppies.
+// The weights in tally.stet could outgrow an i128 with more than 27 puppies.
 pub const max_puppies = 20
 pub type Puppies = List<Look> where it.size <= max_puppies
 

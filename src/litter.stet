@@ -1,4 +1,4 @@
-// Crosses two parents, given all that's known of them. A weight is a number of equally likely ways.
+// Crosses two parents, given all that's known of them.
 import big { Nat }
 import ./chance { Chance }
 import ./coat { Coat, Merle }
@@ -10,14 +10,9 @@ import ./looks { Look }
 import ./mendel
 import ./picks
 import ./possible
+import ./tally
 
 pub data Outcome { coat: Coat, chance: Chance }
-
-// Each list of alleles that the next puppy may have at one feature's loci, with its weight.
-type Weights = Map<List<Allele>, i128>
-
-// Each equally likely list of alleles that one genotype passes on.
-type Gametes = List<List<Allele>>
 
 // Returns each coat that the next puppy may have, the likeliest first.
 pub fn cross(family: Family) -> List<Outcome> {
@@ -172,10 +167,10 @@ pub fn hidden_merle(dog: Dog, mate: Dog, puppies: [Look]) -> Chance? {
   }
 
   // The other features would multiply the parts and the whole alike.
-  parts = weight(seen_as(dog, look, :single), mate, puppies, :merle)
-    + weight(seen_as(dog, look, :double), mate, puppies, :merle)
+  parts = tally.weight(seen_as(dog, look, :single), mate, puppies, :merle)
+    + tally.weight(seen_as(dog, look, :double), mate, puppies, :merle)
   if parts == 0 { return none }
-  Chance { parts: natural(parts), whole: natural(weight(dog, mate, puppies, :merle)) }
+  Chance { parts: natural(parts), whole: natural(tally.weight(dog, mate, puppies, :merle)) }
 }
 
 fn seen_as(dog: Dog, look: Look, merle: Merle) -> Dog {
@@ -187,7 +182,7 @@ pub fn can_exist(dog: Dog) -> Bool {
   claim result == mendel.exists(dog)
 
   proof possible.exists_by_feature(dog)
-  Feature.all.all(feature => not gametes_by_genotype(dog, feature).is_empty())
+  Feature.all.all(feature => not tally.gametes_by_genotype(dog, feature).is_empty())
 }
 
 // Returns the index of the first puppy that can't go with those before it, if there is one.
@@ -223,7 +218,7 @@ fn can_have(mother: Dog, father: Dog, puppies: [Look]) -> Bool {
   }
 
   proof factors.weight_is_positive(mother, father, puppies)
-  Feature.all.all(feature => has_weight(mother, father, puppies, feature))
+  Feature.all.all(feature => tally.has_weight(mother, father, puppies, feature))
 }
 
 fn total(numbers: [Nat]) -> Nat {
@@ -265,16 +260,16 @@ fn possible_coats(family: Family) -> List<Weighed> {
 
   claim are_distinct(result)
 
-  by_feature = Feature.all.map(feature => next_puppy(family, feature))
+  by_feature = Feature.all.map(feature => tally.next_puppy(family, feature))
   known: ProofOnly<Family> = proof_only(family)
   all = coat.all_coats().map(coat => Weighed { coat, parts: coat_weight(known, by_feature, coat) })
   all.filter(it => not it.parts.is_zero())
 }
 
 // `by_feature` is in the order of `Feature.all`.
-fn coat_weight(family: ProofOnly<Family>, by_feature: [Weights], next: Coat) -> Nat {
+fn coat_weight(family: ProofOnly<Family>, by_feature: [tally.Weights], next: Coat) -> Nat {
   proved require by_feature.size == 5
-    and every at, feature in Feature.all { are_next(by_feature[at], family, feature) }
+    and every at, feature in Feature.all { tally.are_next(by_feature[at], family, feature) }
   claim result.value() == weight_with(family, next)
 
   look = looks.exactly(next)
@@ -282,7 +277,7 @@ fn coat_weight(family: ProofOnly<Family>, by_feature: [Weights], next: Coat) -> 
   proof factors.weight_is_positive(family.mother, family.father, family.puppies + [look])
   var product = Nat.from_u64(1)
   for at, feature in Feature.all {
-    product = product.mul(natural(feature_weight(by_feature[at], feature, look)))
+    product = product.mul(natural(tally.feature_weight(by_feature[at], feature, look)))
   }
 
   product
@@ -292,182 +287,4 @@ fn natural(ways: i128) -> Nat {
   claim if ways >= 0 { result.value() == ways }
 
   big.Integer.from_i128(ways).magnitude
-}
-
-spec fn weight_of(look: Look, entries: [MapEntry<List<Allele>, i128>], loci: [Locus]) -> Int {
-  entries.sum(entry => if factors.has_look(entry.key, look, loci) { entry.value } else { 0 })
-}
-
-// Whether these give a feature's weight for each look that the next puppy may have.
-spec fn are_next(weights: Weights, family: Family, feature: Feature) -> Bool {
-  every look: Look {
-    weight_of(look, weights.entry_list(), feature.loci())
-      == factors.weight(family.mother, family.father, family.puppies + [look], feature.loci())
-  }
-}
-
-fn feature_weight(weights: Weights, feature: Feature, look: Look) -> i128 {
-  claim result == weight_of(look, weights.entry_list(), feature.loci())
-
-  var sum: i128 = 0
-  for alleles, ways in weights {
-    invariant sum + weight_of(look, _rest.entry_list(), feature.loci())
-      == weight_of(look, weights.entry_list(), feature.loci())
-
-    if feature.fits(alleles, look) { sum += ways }
-  }
-
-  sum
-}
-
-// The weight of a family, going by one feature alone.
-fn weight(mother: Dog, father: Dog, puppies: [Look], feature: Feature) -> i128 {
-  claim result == factors.weight(mother, father, puppies, feature.loci()) and result >= 0
-
-  dams = gametes_by_genotype(mother, feature)
-  sires = gametes_by_genotype(father, feature)
-  proof factors.gametes_give_the_weight(mother, father, puppies, feature.loci())
-  proof factors.weight_among_is_positive(dams, sires, puppies, feature.loci())
-  var sum: i128 = 0
-  for at, eggs in dams {
-    invariant sum == factors.weight_among(dams[..at], sires, puppies, feature.loci())
-
-    spec before = sum
-    for next, sperm in sires {
-      invariant sum == before + factors.dam_weight(eggs, sires[..next], puppies, feature.loci())
-
-      sum += ways_to_have(offspring(eggs, sperm), feature, puppies)
-    }
-  }
-
-  sum
-}
-
-// Unlike `weight`, this stops at the first pair that counts.
-fn has_weight(mother: Dog, father: Dog, puppies: [Look], feature: Feature) -> Bool {
-  claim result == (factors.weight(mother, father, puppies, feature.loci()) > 0)
-
-  dams = gametes_by_genotype(mother, feature)
-  sires = gametes_by_genotype(father, feature)
-  proof factors.gametes_give_the_weight(mother, father, puppies, feature.loci())
-  proof factors.weight_among_is_positive(dams, sires, puppies, feature.loci())
-  dams.any(eggs => sires.any(sperm => ways_to_have(offspring(eggs, sperm), feature, puppies) > 0))
-}
-
-fn next_puppy(family: Family, feature: Feature) -> Weights {
-  claim are_next(result, family, feature)
-
-  spec loci = feature.loci()
-  dams = gametes_by_genotype(family.mother, feature)
-  sires = gametes_by_genotype(family.father, feature)
-  var weights = Weights()
-  for at, eggs in dams {
-    invariant every look: Look {
-      weight_of(look, weights.entry_list(), loci)
-        == factors.weight_among(dams[..at], sires, family.puppies + [look], loci)
-    }
-
-    add_dam(edit weights, eggs, sires, feature, family.puppies)
-  }
-
-  prove every look: Look {
-    factors.weight(family.mother, family.father, family.puppies + [look], loci)
-      == factors.weight_among(dams, sires, family.puppies + [look], loci)
-  } by {
-    factors.gametes_give_the_weight(family.mother, family.father, family.puppies + [look], loci)
-  }
-
-  weights
-}
-
-fn add_dam(
-  edit weights: Weights,
-  eggs: Gametes,
-  sires: [Gametes],
-  feature: Feature,
-  puppies: [Look],
-) {
-  spec loci = feature.loci()
-  claim every look: Look {
-    weight_of(look, weights.entry_list(), loci)
-      == weight_of(look, (old weights).entry_list(), loci)
-        + sires.sum(sperm => factors.ways_among(picks.joined(eggs, sperm), puppies + [look], loci))
-  }
-
-  for at, sperm in sires {
-    invariant every look: Look {
-      weight_of(look, weights.entry_list(), loci)
-        == weight_of(look, (old weights).entry_list(), loci) + sires[..at].sum(
-          it => factors.ways_among(picks.joined(eggs, it), puppies + [look], loci)
-        )
-    }
-
-    add_pair(edit weights, offspring(eggs, sperm), feature, puppies)
-  }
-}
-
-// Each of a pair's possible puppies counts for as many ways as the pair had the earlier ones.
-fn add_pair(edit weights: Weights, litter: [List<Allele>], feature: Feature, puppies: [Look]) {
-  spec loci = feature.loci()
-  claim every look: Look {
-    weight_of(look, weights.entry_list(), loci)
-      == weight_of(look, (old weights).entry_list(), loci)
-        + factors.ways_among(litter, puppies + [look], loci)
-  }
-
-  ways = ways_to_have(litter, feature, puppies)
-  for at, alleles in litter {
-    invariant every look: Look {
-      weight_of(look, weights.entry_list(), loci)
-        == weight_of(look, (old weights).entry_list(), loci)
-          + ways * litter[..at].count(it => factors.has_look(it, look, loci))
-    }
-
-    weights.get_or_insert(alleles, 0) += ways
-  }
-}
-
-// Returns the gametes of each equally likely genotype at a feature's loci that fits a dog.
-fn gametes_by_genotype(dog: Dog, feature: Feature) -> List<Gametes> {
-  claim result == factors.gametes(dog, feature.loci())
-
-  genotypes = picks.all(feature.loci().map(locus => pairs(dog, locus)))
-  prove genotypes == mendel.genotypes(dog, feature.loci())
-  fitting = genotypes.filter(genotype => fits(genotype, dog, feature))
-  fitting.map(genotype => picks.all(genotype))
-}
-
-fn pairs(dog: Dog, locus: Locus) -> List<List<Allele>> {
-  claim result == picks.of(mendel.sides(dog, locus))
-
-  gene = dog.gene(locus)
-  prove [gene.first, gene.second] == mendel.sides(dog, locus)
-  picks.all([gene.first, gene.second])
-}
-
-fn fits(genotype: [List<Allele>], dog: Dog, feature: Feature) -> Bool {
-  claim result == factors.fits(genotype, dog, feature.loci())
-
-  look = dog.look else return true
-  feature.fits(genotype.flatten(), look)
-}
-
-// The alleles of each equally likely puppy of one pair.
-fn offspring(eggs: Gametes, sperm: Gametes) -> List<List<Allele>> {
-  claim result == picks.joined(eggs, sperm)
-
-  eggs.flat_map(egg => sperm.map(it => egg + it))
-}
-
-fn ways_to_have(litter: [List<Allele>], feature: Feature, puppies: [Look]) -> i128 {
-  claim result == factors.ways_among(litter, puppies, feature.loci())
-
-  var ways: i128 = 1
-  for at, puppy in puppies {
-    invariant ways == factors.ways_among(litter, puppies[..at], feature.loci())
-
-    ways *= litter.count(alleles => feature.fits(alleles, puppy))
-  }
-
-  ways
 }

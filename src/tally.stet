@@ -1,0 +1,216 @@
+// Adds up the weights of every pair of parents, going by one feature alone. A weight is a number of
+// equally likely ways.
+import ./factors
+import ./family
+import ./features
+import ./genes
+import ./looks
+import ./mendel
+import ./picks
+
+// Each list of alleles that the next puppy may have at one feature's loci, with its weight.
+pub type Weights = Map<List<genes.Allele>, i128>
+
+// Each equally likely list of alleles that one genotype passes on.
+type Gametes = List<List<genes.Allele>>
+
+spec fn weight_of(
+  look: looks.Look,
+  entries: [MapEntry<List<genes.Allele>, i128>],
+  loci: [genes.Locus],
+) -> Int {
+  entries.sum(entry => if factors.has_look(entry.key, look, loci) { entry.value } else { 0 })
+}
+
+// Whether these give a feature's weight for each look that the next puppy may have.
+pub spec fn are_next(weights: Weights, family: family.Family, feature: features.Feature) -> Bool {
+  every look: looks.Look {
+    weight_of(look, weights.entry_list(), feature.loci())
+      == factors.weight(family.mother, family.father, family.puppies + [look], feature.loci())
+  }
+}
+
+pub fn feature_weight(weights: Weights, feature: features.Feature, look: looks.Look) -> i128 {
+  claim result == weight_of(look, weights.entry_list(), feature.loci())
+
+  var sum: i128 = 0
+  for alleles, ways in weights {
+    invariant sum + weight_of(look, _rest.entry_list(), feature.loci())
+      == weight_of(look, weights.entry_list(), feature.loci())
+
+    if feature.fits(alleles, look) { sum += ways }
+  }
+
+  sum
+}
+
+// The weight of a family, going by one feature alone.
+pub fn weight(
+  mother: family.Dog,
+  father: family.Dog,
+  puppies: [looks.Look],
+  feature: features.Feature,
+) -> i128 {
+  claim result == factors.weight(mother, father, puppies, feature.loci()) and result >= 0
+
+  dams = gametes_by_genotype(mother, feature)
+  sires = gametes_by_genotype(father, feature)
+  proof factors.gametes_give_the_weight(mother, father, puppies, feature.loci())
+  proof factors.weight_among_is_positive(dams, sires, puppies, feature.loci())
+  var sum: i128 = 0
+  for at, eggs in dams {
+    invariant sum == factors.weight_among(dams[..at], sires, puppies, feature.loci())
+
+    spec before = sum
+    for next, sperm in sires {
+      invariant sum == before + factors.dam_weight(eggs, sires[..next], puppies, feature.loci())
+
+      sum += ways_to_have(offspring(eggs, sperm), feature, puppies)
+    }
+  }
+
+  sum
+}
+
+// Unlike `weight`, this stops at the first pair that counts.
+pub fn has_weight(
+  mother: family.Dog,
+  father: family.Dog,
+  puppies: [looks.Look],
+  feature: features.Feature,
+) -> Bool {
+  claim result == (factors.weight(mother, father, puppies, feature.loci()) > 0)
+
+  dams = gametes_by_genotype(mother, feature)
+  sires = gametes_by_genotype(father, feature)
+  proof factors.gametes_give_the_weight(mother, father, puppies, feature.loci())
+  proof factors.weight_among_is_positive(dams, sires, puppies, feature.loci())
+  dams.any(eggs => sires.any(sperm => ways_to_have(offspring(eggs, sperm), feature, puppies) > 0))
+}
+
+pub fn next_puppy(family: family.Family, feature: features.Feature) -> Weights {
+  claim are_next(result, family, feature)
+
+  spec loci = feature.loci()
+  dams = gametes_by_genotype(family.mother, feature)
+  sires = gametes_by_genotype(family.father, feature)
+  var weights = Weights()
+  for at, eggs in dams {
+    invariant every look: looks.Look {
+      weight_of(look, weights.entry_list(), loci)
+        == factors.weight_among(dams[..at], sires, family.puppies + [look], loci)
+    }
+
+    add_dam(edit weights, eggs, sires, feature, family.puppies)
+  }
+
+  prove every look: looks.Look {
+    factors.weight(family.mother, family.father, family.puppies + [look], loci)
+      == factors.weight_among(dams, sires, family.puppies + [look], loci)
+  } by {
+    factors.gametes_give_the_weight(family.mother, family.father, family.puppies + [look], loci)
+  }
+
+  weights
+}
+
+fn add_dam(
+  edit weights: Weights,
+  eggs: Gametes,
+  sires: [Gametes],
+  feature: features.Feature,
+  puppies: [looks.Look],
+) {
+  spec loci = feature.loci()
+  claim every look: looks.Look {
+    weight_of(look, weights.entry_list(), loci)
+      == weight_of(look, (old weights).entry_list(), loci)
+        + sires.sum(sperm => factors.ways_among(picks.joined(eggs, sperm), puppies + [look], loci))
+  }
+
+  for at, sperm in sires {
+    invariant every look: looks.Look {
+      weight_of(look, weights.entry_list(), loci)
+        == weight_of(look, (old weights).entry_list(), loci) + sires[..at].sum(
+          it => factors.ways_among(picks.joined(eggs, it), puppies + [look], loci)
+        )
+    }
+
+    add_pair(edit weights, offspring(eggs, sperm), feature, puppies)
+  }
+}
+
+// Each of a pair's possible puppies counts for as many ways as the pair had the earlier ones.
+fn add_pair(
+  edit weights: Weights,
+  litter: [List<genes.Allele>],
+  feature: features.Feature,
+  puppies: [looks.Look],
+) {
+  spec loci = feature.loci()
+  claim every look: looks.Look {
+    weight_of(look, weights.entry_list(), loci)
+      == weight_of(look, (old weights).entry_list(), loci)
+        + factors.ways_among(litter, puppies + [look], loci)
+  }
+
+  ways = ways_to_have(litter, feature, puppies)
+  for at, alleles in litter {
+    invariant every look: looks.Look {
+      weight_of(look, weights.entry_list(), loci)
+        == weight_of(look, (old weights).entry_list(), loci)
+          + ways * litter[..at].count(it => factors.has_look(it, look, loci))
+    }
+
+    weights.get_or_insert(alleles, 0) += ways
+  }
+}
+
+// Returns the gametes of each equally likely genotype at a feature's loci that fits a dog.
+pub fn gametes_by_genotype(dog: family.Dog, feature: features.Feature) -> List<Gametes> {
+  claim result == factors.gametes(dog, feature.loci())
+
+  genotypes = picks.all(feature.loci().map(locus => pairs(dog, locus)))
+  prove genotypes == mendel.genotypes(dog, feature.loci())
+  fitting = genotypes.filter(genotype => fits(genotype, dog, feature))
+  fitting.map(genotype => picks.all(genotype))
+}
+
+fn pairs(dog: family.Dog, locus: genes.Locus) -> List<List<genes.Allele>> {
+  claim result == picks.of(mendel.sides(dog, locus))
+
+  gene = dog.gene(locus)
+  prove [gene.first, gene.second] == mendel.sides(dog, locus)
+  picks.all([gene.first, gene.second])
+}
+
+fn fits(genotype: [List<genes.Allele>], dog: family.Dog, feature: features.Feature) -> Bool {
+  claim result == factors.fits(genotype, dog, feature.loci())
+
+  look = dog.look else return true
+  feature.fits(genotype.flatten(), look)
+}
+
+// The alleles of each equally likely puppy of one pair.
+fn offspring(eggs: Gametes, sperm: Gametes) -> List<List<genes.Allele>> {
+  claim result == picks.joined(eggs, sperm)
+
+  eggs.flat_map(egg => sperm.map(it => egg + it))
+}
+
+fn ways_to_have(
+  litter: [List<genes.Allele>],
+  feature: features.Feature,
+  puppies: [looks.Look],
+) -> i128 {
+  claim result == factors.ways_among(litter, puppies, feature.loci())
+
+  var ways: i128 = 1
+  for at, puppy in puppies {
+    invariant ways == factors.ways_among(litter, puppies[..at], feature.loci())
+
+    ways *= litter.count(alleles => feature.fits(alleles, puppy))
+  }
+
+  ways
+}
