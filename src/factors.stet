@@ -103,18 +103,7 @@ pub proof fn weight_is_product(mother: Dog, father: Dog, puppies: [Look]) {
   weight_splits(mother, father, puppies, [:extension, :brown, :dilute, :black, :agouti], [:merle])
 }
 
-pub proof fn all_loci_give_the_look(alleles: [Allele], look: Look) {
-  claim mendel.has_look(alleles, look) == has_look(alleles, look, Locus.all)
-
-  prove mendel.has_look(alleles, look)
-    == (shows(:extension, alleles, look)
-      and shows(:brown, alleles, look)
-      and shows(:dilute, alleles, look)
-      and shows(:markings, alleles, look)
-      and shows(:merle, alleles, look))
-}
-
-pub proof fn all_loci_give_the_ways(dam: [[Allele]], sire: [[Allele]], puppies: [Look]) {
+proof fn all_loci_give_the_ways(dam: [[Allele]], sire: [[Allele]], puppies: [Look]) {
   decreases puppies.size
   claim mendel.ways_to_have(dam, sire, puppies) == ways_to_have(dam, sire, puppies, Locus.all)
 
@@ -124,19 +113,9 @@ pub proof fn all_loci_give_the_ways(dam: [[Allele]], sire: [[Allele]], puppies: 
       every sperm in picks.of(sire) {
         mendel.has_look(egg + sperm, last) == has_look(egg + sperm, last, Locus.all)
       }
-    } by {
-      all_loci_give_the_look(egg + sperm, last)
     }
 
     prove mendel.ways(dam, sire, last) == ways(dam, sire, last, Locus.all)
-  }
-}
-
-pub proof fn all_loci_give_the_fit(genotype: [[Allele]], dog: Dog) {
-  claim mendel.fits(genotype, dog) == fits(genotype, dog, Locus.all)
-
-  if dog.look is some(look) {
-    all_loci_give_the_look(genotype.flat_map(pair => pair), look)
   }
 }
 
@@ -153,8 +132,6 @@ pub proof fn all_loci_give_the_weight(mother: Dog, father: Dog, puppies: [Look])
         }
     }
   } by {
-    all_loci_give_the_fit(dam, mother)
-    all_loci_give_the_fit(sire, father)
     all_loci_give_the_ways(dam, sire, puppies)
   }
 }
@@ -192,6 +169,7 @@ proof fn weight_splits(mother: Dog, father: Dog, puppies: [Look], left: [Locus],
       }
     }
   } by {
+    // Each of a pair weight's three parts splits: her fit, his fit, and the puppies.
     fit_splits(a, b, mother, left, right)
     fit_splits(c, d, father, left, right)
     ways_to_have_split(a, b, c, d, puppies, left, right)
@@ -221,7 +199,6 @@ proof fn genotypes_split(dog: Dog, left: [Locus], right: [Locus]) {
     right.map(locus => picks.of(mendel.sides(dog, locus))),
   )
   genotypes_are_at(dog, left)
-  genotypes_are_at(dog, right)
 }
 
 proof fn genotypes_are_at(dog: Dog, loci: [Locus]) {
@@ -234,7 +211,6 @@ proof fn genotypes_are_at(dog: Dog, loci: [Locus]) {
     }
   } by {
     picks.are_picks(mendel.sides(dog, locus))
-    sides_are_at(dog, locus)
   }
 }
 
@@ -284,8 +260,6 @@ proof fn ways_to_have_split(
 proof fn gametes_are_at(genotype: [[Allele]], loci: [Locus]) {
   require is_at(genotype, loci)
   claim every gamete in picks.of(genotype) { are_at(gamete, loci) }
-
-  picks.are_picks(genotype)
 }
 
 // The dam's genotype is a + b, and the sire's is c + d.
@@ -429,13 +403,6 @@ pub proof fn gametes_give_the_weight(mother: Dog, father: Dog, puppies: [Look], 
   } by {
     gametes_give_the_dams_weight(dam, father, puppies, loci)
   }
-
-  sums.of_kept(
-    genotypes(mother, loci),
-    it => fits(it, mother, loci),
-    it => picks.of(it),
-    eggs => dam_weight(eggs, gametes(father, loci), puppies, loci),
-  )
 }
 
 proof fn gametes_give_the_dams_weight(
@@ -495,12 +462,6 @@ pub proof fn weight_among_is_positive(
   claim (weight_among(dams, sires, puppies, loci) > 0) == any eggs in dams {
     any sperm in sires { ways_among(picks.joined(eggs, sperm), puppies, loci) > 0 }
   }
-
-  sums.of_pairs_is_positive(
-    dams,
-    sires,
-    (eggs, sperm) => ways_among(picks.joined(eggs, sperm), puppies, loci),
-  )
 }
 
 // A family is possible just when each of its features is.
@@ -553,6 +514,8 @@ pub proof fn merle_goes_by_its_locus(dog: Dog, mate: Dog, puppies: [Look], look:
     == others * (weight(single, mate, puppies, [:merle]) + weight(double, mate, puppies, [:merle]))
 
   merle_is_single_or_double(dog, mate, puppies, look)
+
+  // All three weights have the same factor for the other loci.
   merle_splits_off(dog, mate, puppies)
   merle_splits_off(single, mate, puppies)
   merle_splits_off(double, mate, puppies)
@@ -606,8 +569,6 @@ proof fn merle_is_single_or_double(dog: Dog, mate: Dog, puppies: [Look], look: L
   claim mendel.weight_with_merle(dog, mate, puppies)
     == mendel.weight(single, mate, puppies) + mendel.weight(double, mate, puppies)
 
-  prove genotypes(single, Locus.all) == genotypes(dog, Locus.all)
-  prove genotypes(double, Locus.all) == genotypes(dog, Locus.all)
   prove every own in genotypes(dog, Locus.all) {
     (own.flat_map(pair => pair).has(:merle) and mendel.fits(own, dog))
         == (mendel.fits(own, single) or mendel.fits(own, double))

@@ -125,7 +125,6 @@ pub proof fn risk_is_never_hidden(family: Family) {
       family.puppies,
       outcomes[0].coat,
     )
-    prove weight_with(family, Coat { ..outcomes[0].coat, merle: :double }) > 0
   }
 }
 

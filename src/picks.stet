@@ -36,8 +36,6 @@ pub proof fn is_listed<T: Exact>(pick: [T], options: [[T]]) {
 pub proof fn has_one<T: Exact>(options: [[T]]) {
   require every items in options { items.size > 0 }
   claim of(options).size > 0
-
-  is_listed(options.map(items => items[0]), options)
 }
 
 // Each of `starts`, followed by each of `ends`.
@@ -50,7 +48,6 @@ pub proof fn split<T: Exact>(left: [[T]], right: [[T]]) {
   claim of(left + right) == joined(of(left), of(right))
 
   if left.first() is some(first) {
-    prove (left + right)[1..] == left[1..] + right
     split(left[1..], right)
     first_goes_in_front(first, of(left[1..]), of(right))
   }
@@ -64,11 +61,6 @@ proof fn first_goes_in_front<T: Exact>(items: [T], starts: [[T]], ends: [[T]]) {
   if items.size > 0 {
     first_goes_in_front(items[1..], starts, ends)
     item_goes_in_front(items[0], starts, ends)
-    flat_map_join(
-      starts.map(rest => [items[0]] + rest),
-      items[1..].flat_map(item => starts.map(rest => [item] + rest)),
-      start => ends.map(end => start + end),
-    )
   }
 }
 

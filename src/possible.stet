@@ -84,8 +84,6 @@ pub proof fn has_weight_if_any_pair_fits(mother: Dog, father: Dog, puppies: [Loo
           and every puppy in puppies { mendel.can_have(dam, sire, puppy) })
     }
   } by {
-    factors.all_loci_give_the_fit(dam, mother)
-    factors.all_loci_give_the_fit(sire, father)
     prove every puppy in puppies {
       can_have(dam, sire, puppy, Locus.all) == mendel.can_have(dam, sire, puppy)
     } by {
@@ -96,14 +94,6 @@ pub proof fn has_weight_if_any_pair_fits(mother: Dog, father: Dog, puppies: [Loo
 
 proof fn all_loci_give_the_puppy(dam: [[Allele]], sire: [[Allele]], puppy: Look) {
   claim can_have(dam, sire, puppy, Locus.all) == mendel.can_have(dam, sire, puppy)
-
-  prove every egg in picks.of(dam) {
-    every sperm in picks.of(sire) {
-      mendel.has_look(egg + sperm, puppy) == has_look(egg + sperm, puppy, Locus.all)
-    }
-  } by {
-    factors.all_loci_give_the_look(egg + sperm, puppy)
-  }
 }
 
 // A dog's genotype fits just when there's one for each feature. Its mate here is itself.
@@ -126,11 +116,9 @@ pub proof fn genotype_exists(dog: Dog) {
 
   prove every locus in Locus.all { picks.of(sides(dog, locus)).size > 0 } by {
     factors.sides_are_at(dog, locus)
-    picks.has_one(sides(dog, locus))
   }
 
   picks.has_one(Locus.all.map(locus => picks.of(sides(dog, locus))))
-  prove mendel.fits(genotypes(dog, Locus.all)[0], dog)
 }
 
 // Any look fits some dog that has no tests.
@@ -140,15 +128,10 @@ pub proof fn look_exists(look: Look) {
   dog = Dog { look, tests: [] }
   genotype = genotype_for(look)
   prove every at, locus in Locus.all { picks.of(sides(dog, locus)).has(genotype[at]) } by {
-    prove genotype[at].size == 2
-      and genotype[at][0].locus == locus
-      and genotype[at][1].locus == locus
-    prove Allele.all.has(genotype[at][0]) and Allele.all.has(genotype[at][1])
     picks.is_listed(genotype[at], sides(dog, locus))
   }
 
   picks.is_listed(genotype, Locus.all.map(locus => picks.of(sides(dog, locus))))
-  prove mendel.fits(genotype, dog)
 }
 
 spec fn genotype_for(look: Look) -> [[Allele]] {
@@ -214,7 +197,6 @@ pub proof fn has_next_puppy(mother: Dog, father: Dog, puppies: [Look]) {
   }
 
   has_gametes(mother, Locus.all)
-  has_gametes(father, Locus.all)
   prove every dam in genotypes(mother, Locus.all) {
     every sire in genotypes(father, Locus.all) {
       if mendel.fits(dam, mother)
@@ -228,7 +210,6 @@ pub proof fn has_next_puppy(mother: Dog, father: Dog, puppies: [Look]) {
   } by {
     coat = by_dominance(picks.of(dam)[0] + picks.of(sire)[0])
     prove mendel.can_have(dam, sire, mendel.only(coat))
-    prove mendel.any_pair_fits(mother, father, puppies + [mendel.only(coat)])
   }
 }
 
@@ -267,11 +248,7 @@ proof fn pair_at(a: Allele, b: Allele, dog: Dog, locus: Locus) {
     == may_be(a, b, dog, locus)
 
   picks.are_picks(sides(dog, locus))
-  picks.are_picks([picks.of(sides(dog, locus))])
-  if may_be(a, b, dog, locus) {
-    picks.is_listed([a, b], sides(dog, locus))
-    picks.is_listed([[a, b]], [picks.of(sides(dog, locus))])
-  }
+  if may_be(a, b, dog, locus) { picks.is_listed([a, b], sides(dog, locus)) }
 }
 
 proof fn are_pairs(dog: Dog, locus: Locus) {
@@ -280,7 +257,6 @@ proof fn are_pairs(dog: Dog, locus: Locus) {
   }
 
   picks.are_picks(sides(dog, locus))
-  picks.are_picks([picks.of(sides(dog, locus))])
 }
 
 proof fn puppy_at(a: Allele, b: Allele, c: Allele, d: Allele, puppy: Look, locus: Locus) {
@@ -288,7 +264,6 @@ proof fn puppy_at(a: Allele, b: Allele, c: Allele, d: Allele, puppy: Look, locus
 
   prove picks.of([[a, b]]) == [[a], [b]]
   prove picks.of([[c, d]]) == [[c], [d]]
-  prove [a] + [c] == [a, c] and [a] + [d] == [a, d] and [b] + [c] == [b, c] and [b] + [d] == [b, d]
 }
 
 proof fn pairs_at(
@@ -307,7 +282,6 @@ proof fn pairs_at(
       and counts([[a, b]], [[c, d]], mother, father, puppies, [locus]))
 
   pair_at(a, b, mother, locus)
-  pair_at(c, d, father, locus)
   prove every puppy in puppies {
     can_have([[a, b]], [[c, d]], puppy, [locus]) == yields(a, b, c, d, puppy, feature_of(locus))
   } by {
@@ -370,11 +344,8 @@ pub proof fn puppy_takes_after(mother: Dog, father: Dog, puppies: [Look], next: 
 
   all = puppies + [mendel.only(next)]
   factors.weight_is_positive(mother, father, all)
-  prove weight(mother, father, all, Feature.extension.loci()) > 0
-    and weight(mother, father, all, Feature.merle.loci()) > 0
   e = example(mother, father, all, :extension)
   m = example(mother, father, all, :merle)
-  prove all[puppies.size] == mendel.only(next)
   prove yields(e.a, e.b, e.c, e.d, mendel.only(next), :extension)
   prove yields(m.a, m.b, m.c, m.d, mendel.only(next), :merle)
 }
@@ -406,7 +377,6 @@ pub proof fn merle_stays_possible(dog: Dog, mate: Dog, puppies: [Look], look: Lo
     or weight(factors.seen_as(dog, look, :double), mate, puppies, [:merle]) > 0
 
   factors.weight_is_positive(dog, mate, puppies)
-  prove weight(dog, mate, puppies, Feature.merle.loci()) > 0
   m = example(dog, mate, puppies, :merle)
   (a, b) = with_merle(m.a, m.b, dog)
   seen = factors.seen_as(dog, look, if a == b { :double } else { :single })
@@ -421,6 +391,8 @@ proof fn double_merle_at_its_locus(mother: Dog, father: Dog, puppies: [Look], ne
   m = example(mother, father, puppies, :merle)
   (a, b) = with_merle(m.a, m.b, mother)
   (c, d) = with_merle(m.c, m.d, father)
+
+  // With an M each, they could still have had the earlier puppies, and can have a double merle.
   prove every puppy in puppies { yields(a, b, c, d, puppy, :merle) }
   prove yields(a, b, c, d, mendel.only(next), :merle)
   weight_from_alleles(a, b, c, d, mother, father, puppies + [mendel.only(next)], :merle)
@@ -437,7 +409,6 @@ pub proof fn double_merle_stays_possible(mother: Dog, father: Dog, puppies: [Loo
   factors.weight_is_positive(mother, father, puppies)
   factors.weight_is_positive(mother, father, puppies + [mendel.only(next)])
   factors.weight_is_positive(mother, father, puppies + [mendel.only(double)])
-  prove weight(mother, father, puppies, Feature.merle.loci()) > 0
   double_merle_at_its_locus(mother, father, puppies, double)
   prove every feature: Feature {
     weight(mother, father, puppies + [mendel.only(double)], feature.loci()) > 0

@@ -81,12 +81,6 @@ pub proof fn of_pair_products<A: Exact>(
   )
 }
 
-pub proof fn is_positive<A: Exact>(items: [A], term: fn(A) -> Int) {
-  require every item in items { term(item) >= 0 }
-  claim items.sum(term) >= 0
-  claim (items.sum(term) > 0) == any item in items { term(item) > 0 }
-}
-
 pub proof fn of_pairs_is_positive<A: Exact>(hers: [A], his: [A], term: fn(A, A) -> Int) {
   require every x in hers {
     every y in his { term(x, y) >= 0 }
@@ -96,15 +90,6 @@ pub proof fn of_pairs_is_positive<A: Exact>(hers: [A], his: [A], term: fn(A, A) 
   claim (hers.sum(x => his.sum(y => term(x, y))) > 0) == any x in hers {
     any y in his { term(x, y) > 0 }
   }
-
-  prove every x in hers {
-    his.sum(y => term(x, y)) >= 0
-      and (his.sum(y => term(x, y)) > 0) == any y in his { term(x, y) > 0 }
-  } by {
-    is_positive(his, y => term(x, y))
-  }
-
-  is_positive(hers, x => his.sum(y => term(x, y)))
 }
 
 pub proof fn of_kept<A: Exact, B: Exact>(

@@ -35,9 +35,6 @@ pub fn feature_weight(weights: Weights, feature: features.Feature, look: looks.L
 
   var sum: i128 = 0
   for alleles, ways in weights {
-    invariant sum + weight_of(look, _rest.entry_list(), feature.loci())
-      == weight_of(look, weights.entry_list(), feature.loci())
-
     if feature.fits(alleles, look) { sum += ways }
   }
 
@@ -128,14 +125,7 @@ fn add_dam(
         + sires.sum(sperm => factors.ways_among(picks.joined(eggs, sperm), puppies + [look], loci))
   }
 
-  for at, sperm in sires {
-    invariant every look: looks.Look {
-      weight_of(look, weights.entry_list(), loci)
-        == weight_of(look, (old weights).entry_list(), loci) + sires[..at].sum(
-          it => factors.ways_among(picks.joined(eggs, it), puppies + [look], loci)
-        )
-    }
-
+  for sperm in sires {
     add_pair(edit weights, offspring(eggs, sperm), feature, puppies)
   }
 }
@@ -180,7 +170,6 @@ fn pairs(dog: family.Dog, locus: genes.Locus) -> List<List<genes.Allele>> {
   claim result == picks.of(mendel.sides(dog, locus))
 
   gene = dog.gene(locus)
-  prove [gene.first, gene.second] == mendel.sides(dog, locus)
   picks.all([gene.first, gene.second])
 }
 
