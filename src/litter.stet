@@ -5,10 +5,8 @@ import ./coat { Coat, Merle }
 import ./factors
 import ./family { Dog, Family }
 import ./features { Feature }
-import ./genes { Allele, Locus }
 import ./looks { Look }
 import ./mendel
-import ./picks
 import ./possible
 import ./tally
 

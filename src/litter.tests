@@ -1,5 +1,5 @@
 import random
-import ./genes { Choice, Gene, Locus, Parent }
+import ./genes { Allele, Choice, Gene, Locus, Parent }
 import ./notation
 
 fn cross_genotypes(mother: Parent, father: Parent) -> List<Outcome> {

@@ -32,7 +32,7 @@ data Options {
 
 // The genotypes are AnyText so that one like "-/e" is rejected with its position, and not as an
 // unknown option. That leaves mistyped options to typos.stet, which has to know of any new one.
-// `had` is AnyText for the same reason.
+// `had` is AnyText too, so that a name with a dash is rejected with its position.
 // `out` is a List so that every name that's given is checked, and not just the last.
 Options is cli.Cli {
   mother as "MOTHER", father as "FATHER", had as "--had PUPPIES", out as "-o --out FILE"

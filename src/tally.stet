@@ -1,36 +1,32 @@
 // Adds up the weights of every pair of parents, going by one feature alone. A weight is a number of
 // equally likely ways.
 import ./factors
-import ./family
-import ./features
-import ./genes
-import ./looks
+import ./family { Dog, Family }
+import ./features { Feature }
+import ./genes { Allele, Locus }
+import ./looks { Look }
 import ./mendel
 import ./picks
 
 // Each list of alleles that the next puppy may have at one feature's loci, with its weight.
-pub type Weights = Map<List<genes.Allele>, i128>
+pub type Weights = Map<List<Allele>, i128>
 
 // Each equally likely list of alleles that one genotype passes on.
-type Gametes = List<List<genes.Allele>>
+type Gametes = List<List<Allele>>
 
-spec fn weight_of(
-  look: looks.Look,
-  entries: [MapEntry<List<genes.Allele>, i128>],
-  loci: [genes.Locus],
-) -> Int {
+spec fn weight_of(look: Look, entries: [MapEntry<List<Allele>, i128>], loci: [Locus]) -> Int {
   entries.sum(entry => if factors.has_look(entry.key, look, loci) { entry.value } else { 0 })
 }
 
 // Whether these give a feature's weight for each look that the next puppy may have.
-pub spec fn are_next(weights: Weights, family: family.Family, feature: features.Feature) -> Bool {
-  every look: looks.Look {
+pub spec fn are_next(weights: Weights, family: Family, feature: Feature) -> Bool {
+  every look: Look {
     weight_of(look, weights.entry_list(), feature.loci())
       == factors.weight(family.mother, family.father, family.puppies + [look], feature.loci())
   }
 }
 
-pub fn feature_weight(weights: Weights, feature: features.Feature, look: looks.Look) -> i128 {
+pub fn feature_weight(weights: Weights, feature: Feature, look: Look) -> i128 {
   claim result == weight_of(look, weights.entry_list(), feature.loci())
 
   var sum: i128 = 0
@@ -42,12 +38,7 @@ pub fn feature_weight(weights: Weights, feature: features.Feature, look: looks.L
 }
 
 // The weight of a family, going by one feature alone.
-pub fn weight(
-  mother: family.Dog,
-  father: family.Dog,
-  puppies: [looks.Look],
-  feature: features.Feature,
-) -> i128 {
+pub fn weight(mother: Dog, father: Dog, puppies: [Look], feature: Feature) -> i128 {
   claim result == factors.weight(mother, father, puppies, feature.loci()) and result >= 0
 
   dams = gametes_by_genotype(mother, feature)
@@ -70,12 +61,7 @@ pub fn weight(
 }
 
 // Unlike `weight`, this stops at the first pair that counts.
-pub fn has_weight(
-  mother: family.Dog,
-  father: family.Dog,
-  puppies: [looks.Look],
-  feature: features.Feature,
-) -> Bool {
+pub fn has_weight(mother: Dog, father: Dog, puppies: [Look], feature: Feature) -> Bool {
   claim result == (factors.weight(mother, father, puppies, feature.loci()) > 0)
 
   dams = gametes_by_genotype(mother, feature)
@@ -85,7 +71,7 @@ pub fn has_weight(
   dams.any(eggs => sires.any(sperm => ways_to_have(offspring(eggs, sperm), feature, puppies) > 0))
 }
 
-pub fn next_puppy(family: family.Family, feature: features.Feature) -> Weights {
+pub fn next_puppy(family: Family, feature: Feature) -> Weights {
   claim are_next(result, family, feature)
 
   spec loci = feature.loci()
@@ -93,7 +79,7 @@ pub fn next_puppy(family: family.Family, feature: features.Feature) -> Weights {
   sires = gametes_by_genotype(family.father, feature)
   var weights = Weights()
   for at, eggs in dams {
-    invariant every look: looks.Look {
+    invariant every look: Look {
       weight_of(look, weights.entry_list(), loci)
         == factors.weight_among(dams[..at], sires, family.puppies + [look], loci)
     }
@@ -101,7 +87,7 @@ pub fn next_puppy(family: family.Family, feature: features.Feature) -> Weights {
     add_dam(edit weights, eggs, sires, feature, family.puppies)
   }
 
-  prove every look: looks.Look {
+  prove every look: Look {
     factors.weight(family.mother, family.father, family.puppies + [look], loci)
       == factors.weight_among(dams, sires, family.puppies + [look], loci)
   } by {
@@ -115,11 +101,11 @@ fn add_dam(
   edit weights: Weights,
   eggs: Gametes,
   sires: [Gametes],
-  feature: features.Feature,
-  puppies: [looks.Look],
+  feature: Feature,
+  puppies: [Look],
 ) {
   spec loci = feature.loci()
-  claim every look: looks.Look {
+  claim every look: Look {
     weight_of(look, weights.entry_list(), loci)
       == weight_of(look, (old weights).entry_list(), loci)
         + sires.sum(sperm => factors.ways_among(picks.joined(eggs, sperm), puppies + [look], loci))
@@ -131,14 +117,9 @@ fn add_dam(
 }
 
 // Each of a pair's possible puppies counts for as many ways as the pair had the earlier ones.
-fn add_pair(
-  edit weights: Weights,
-  litter: [List<genes.Allele>],
-  feature: features.Feature,
-  puppies: [looks.Look],
-) {
+fn add_pair(edit weights: Weights, litter: [List<Allele>], feature: Feature, puppies: [Look]) {
   spec loci = feature.loci()
-  claim every look: looks.Look {
+  claim every look: Look {
     weight_of(look, weights.entry_list(), loci)
       == weight_of(look, (old weights).entry_list(), loci)
         + factors.ways_among(litter, puppies + [look], loci)
@@ -146,7 +127,7 @@ fn add_pair(
 
   ways = ways_to_have(litter, feature, puppies)
   for at, alleles in litter {
-    invariant every look: looks.Look {
+    invariant every look: Look {
       weight_of(look, weights.entry_list(), loci)
         == weight_of(look, (old weights).entry_list(), loci)
           + ways * litter[..at].count(it => factors.has_look(it, look, loci))
@@ -157,7 +138,7 @@ fn add_pair(
 }
 
 // Returns the gametes of each equally likely genotype at a feature's loci that fits a dog.
-pub fn gametes_by_genotype(dog: family.Dog, feature: features.Feature) -> List<Gametes> {
+pub fn gametes_by_genotype(dog: Dog, feature: Feature) -> List<Gametes> {
   claim result == factors.gametes(dog, feature.loci())
 
   genotypes = picks.all(feature.loci().map(locus => pairs(dog, locus)))
@@ -166,14 +147,14 @@ pub fn gametes_by_genotype(dog: family.Dog, feature: features.Feature) -> List<G
   fitting.map(genotype => picks.all(genotype))
 }
 
-fn pairs(dog: family.Dog, locus: genes.Locus) -> List<List<genes.Allele>> {
+fn pairs(dog: Dog, locus: Locus) -> List<List<Allele>> {
   claim result == picks.of(mendel.sides(dog, locus))
 
   gene = dog.gene(locus)
   picks.all([gene.first, gene.second])
 }
 
-fn fits(genotype: [List<genes.Allele>], dog: family.Dog, feature: features.Feature) -> Bool {
+fn fits(genotype: [List<Allele>], dog: Dog, feature: Feature) -> Bool {
   claim result == factors.fits(genotype, dog, feature.loci())
 
   look = dog.look else return true
@@ -181,17 +162,13 @@ fn fits(genotype: [List<genes.Allele>], dog: family.Dog, feature: features.Featu
 }
 
 // The alleles of each equally likely puppy of one pair.
-fn offspring(eggs: Gametes, sperm: Gametes) -> List<List<genes.Allele>> {
+fn offspring(eggs: Gametes, sperm: Gametes) -> List<List<Allele>> {
   claim result == picks.joined(eggs, sperm)
 
   eggs.flat_map(egg => sperm.map(it => egg + it))
 }
 
-fn ways_to_have(
-  litter: [List<genes.Allele>],
-  feature: features.Feature,
-  puppies: [looks.Look],
-) -> i128 {
+fn ways_to_have(litter: [List<Allele>], feature: Feature, puppies: [Look]) -> i128 {
   claim result == factors.ways_among(litter, puppies, feature.loci())
 
   var ways: i128 = 1
