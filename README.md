@@ -1,7 +1,7 @@
 # Shelter Coat Color Predictor
 
-`coats` takes two dogs' coat genotypes, mother first. It lists every coat that a puppy may have, with
-its exact chance, and saves an SVG picture with a labeled portrait of each.
+`coats` takes two dogs' coat genotypes or looks, mother first. It lists every coat that a puppy may
+have, with its exact chance, and saves an SVG picture with a labeled portrait of each.
 
     stet build -o tmp/coats
     tmp/coats "E/E B/b D/D ky/ky at/at M/m" "E/E B/B|b D/D ky/ky at/at M/m"
@@ -39,26 +39,62 @@ Write a pair as `B/b` or `Bb`. If you don't know an allele, keep the slash and p
 alternatives: `B/B|b` is one `B`, and one that's either `B` or `b`. Anything else is rejected with its
 position.
 
+## Looks and earlier puppies
+    tmp/coats "looks red; B/b" "looks black" --had "black, black, liver"
+
+Either parent may be the word `looks` and a coat's name, as the list prints it. Capitals and extra
+spaces in these don't matter. A semicolon and one to six tested loci may follow, typed as above.
+Hidden merle can't be seen, so no name has a "(hidden …)" part, and a red fits a dog with no, one or
+two `M`. An unknown name is rejected with its position, and a guide to how names are made.
+
+**A look is taken at its word, though faint merle is easily missed.** A dog that's given as "sable"
+is counted as having no merle, so no risk of double merles is shown for it.
+
+`--had` gives up to 20 puppies of these same two parents, by those names, with commas between. It may
+be repeated, and works with plain genotypes too. **Give whole litters, since picking unusual puppies
+skews the chances.**
+
+Each allele of a locus that isn't typed starts as an either-or of all that locus's alleles, whatever
+the breed. Only the genotypes that fit the look are kept, so a black dog is `B/b` two times in three.
+Each pair of genotypes is then weighed by its chance of having had the puppies, and the list gives
+the chances for the next puppy. Tests that can't fit the look are refused, and so are puppies that no
+such pair could have had.
+
 ## What's proved, and what's tested
 The proofs cover any run that finishes. They don't rule out a crash.
 
 ### Reading a genotype
 Proved:
 - An accepted genotype is read as just the alleles that were typed, with each locus given once.
-- A valid genotype is never rejected. Given two on a command line that's accepted, the command
-  succeeds unless printing or saving fails.
-- A rejection has the position of the first mistake, and the kind of mistake that's there. A bad pair
-  with no slash, such as `Bx`, counts as one unknown allele.
-- Nothing is listed or saved unless both genotypes were accepted.
+- A valid genotype is never rejected, or taken for a look. Given two, and no `--had`, on a command
+  line that's accepted, the command succeeds unless printing or saving fails.
+- Unless the text starts with the word `looks`, a rejection has the position of the first mistake,
+  and the kind of mistake that's there. A bad pair with no slash, such as `Bx`, counts as one unknown
+  allele.
+- Nothing is listed or saved unless both parents and all the puppies were accepted.
 
 The proofs take the table of alleles and their symbols as given. That table is only tested, and so
 is printing a rejection, with its message and the caret under the mistake.
+
+### Reading looks and puppies
+Proved:
+- Some genotype fits every parent that's accepted, and some pair fits every family that is. The
+  check of tests against a look passes just when some genotype fits both.
+- Puppies that were read are refused just when no pair that fits could have had them all, and the
+  search finds the first that can't go with those before it.
+- A red's name, for a parent or a puppy, is read as saying nothing about merle.
+
+These are only tested: finding the word `looks`, the names, the semicolon and the commas; that each
+of the 160 names gives its own look, and no other name is accepted; the limit of 20; and the
+positions and messages of these refusals. The tested loci are read by the same proved code as a
+genotype.
 
 ### The command line
 Proved:
 - The picture is only ever saved under a name that ends in `.svg`, and no other file is written.
 - A command that's refused, with exit code 2, lists nothing and changes no file.
-- The search for mistyped options never refuses a valid genotype, `--out`, `-o` or `--help`.
+- The search for mistyped options never refuses a valid genotype, `--out`, `-o`, `--had` or
+  `--help`.
 
 These are only tested: that a good name is accepted, that a wrong one is refused with its message,
 and that a mistyped option is found and named, with the one that's close. So is telling a mistyped
@@ -66,23 +102,27 @@ option from a mistyped genotype that starts with two dashes.
 
 ### The litter
 Proved:
-- Each coat's chance is the one that Mendel's laws give, with an either-or shared evenly. The
-  chances add up to exactly one, and reducing one to a fraction rounds nothing.
-- Every coat that a puppy may have is an outcome just once, and no other coat is. The likeliest
-  come first.
+- Each coat's chance is the one that Mendel's laws give, with an either-or shared evenly. Every pair
+  of genotypes that fits the looks and tests counts, by its exact chance of having had the earlier
+  puppies, and no other pair does. The chances add up to exactly one, and reducing one to a fraction
+  rounds nothing.
+- A coat is an outcome just when such a pair can have it, and only once. The likeliest come first.
 - A puppy's coat follows the order of dominance above. It's red just when it has two `e` alleles,
   and is then given no dark markings. Brown and dilute decide the pigment of every coat, red or not.
 - A puppy is marked for the health warning just when it has two `M` alleles.
 - Two `e/e` parents have only red puppies, and every puppy of two `M/M` parents is marked.
-- If both parents may have `M`, even in an either-or, some outcome is marked. If neither may, no
-  outcome is a merle.
+- If both parents may have `M`, even in an either-or or under a red coat, some outcome is marked,
+  whatever puppies they've had. If the typed alleles of both rule it out, no outcome is a merle.
+- A red parent's chance of hiding merle is exact. It's never zero unless its typed alleles have no
+  `M`, whatever its mate and its puppies are.
 
-The laws are written out in src/mendel.stet, and dominance in `by_dominance` in src/coat.stet. As a
-check on both, crosses are also tested against Punnett squares.
+The laws and the weights are written out in src/mendel.stet, and dominance in `by_dominance` in
+src/coat.stet. As a check on both, crosses are also tested against Punnett squares, and families
+against a model that tries each pair in turn.
 
 ### The list and the picture
 Proved:
-- The list and the picture are made from the litter of the parents that were typed.
+- The list and the picture are made from the litter of the parents and puppies that were read.
 - Each outcome has a printed line that ends with its name, and then the warning just when it's a
   double merle.
 - Each outcome has a card, and a double merle's card has the text of the warning.
@@ -92,7 +132,8 @@ Proved:
 
 The picture's proofs stop at its markup, before that's turned into a file. These are only tested:
 - How the chances are written on the lines and cards, the percentages, the order of ties, and the
-  notes and captions.
+  notes and captions. That includes the total chance of a double merle, and which parent a note on
+  hidden merle is given to.
 - The names and the colors, on all 168 possible coats, and that no other card has a warning.
 - That each dark marking is clearly darker than what it's painted on, and that a merle's stripes and
   tips are a faded shade of its own pigment.
@@ -100,4 +141,5 @@ The picture's proofs stop at its markup, before that's turned into a file. These
   the cards are drawn at the sizes that the places assume.
 - What a reader sees. test/picture.py has Chromium draw all 168 cards, and looks at their noses,
   markings, labels and warnings. It draws them again without each marking, to check that every one
-  that a card names can be seen. It's skipped on a machine that has no Chromium.
+  that a card names can be seen. test/fit.py has it lay out long captions and fractions, and checks
+  that none is cut off. Both are skipped on a machine that has no Chromium.
