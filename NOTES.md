@@ -1,27 +1,32 @@
 # Notes
 
 ## Open questions about the spec
-1. Should two plain genotypes leave a long fraction off its card too? With many either-ors, one can
-   spill over the card's edges, as it always could. The ticket says that such a fraction is left
-   off, but also that two plain genotypes without `--had` give the same picture as before. For now
-   their picture is unchanged, and a fraction is only left off if there's a look or a `--had`.
+1. How should `--top` warn of double merles that fall among the rest? The ticket gives that line
+   just a chance and a count, but rule 5 wants a warning for every double merle. For now that line
+   and its card say how many they include, and have the warning, as in "7 other coats, including 2
+   double merles  [Health warning: may be deaf or blind]". Each could have its own line instead, but
+   that could add over 50 lines to a short list.
 
 ## Rules that must always hold
 1. The chances are exact fractions, and they add up to one.
-2. Each chance is the one that Mendel's laws give, and no possible puppy is left off the list.
+2. Each chance is the one that Mendel's laws give, and no possible puppy is left off the list. A
+   coat that `--top` counts among the rest counts as listed.
 3. A recessive red puppy is red whatever agouti and dominant black say, and brown and dilute still
    change its nose and shade.
 4. Merle patches appear only on a puppy that carries merle.
-5. Every double merle has a health warning, in the list and in the picture.
+5. Every double merle has a health warning, in the list and in the picture. If it's counted among
+   the rest, their line and their card have the warning.
 6. A genotype that I mistype is rejected with the position of my mistake, and is never guessed at.
-7. A card shows the colors and markings that its name speaks of, and nothing covers its name or its
-   warning.
+7. A coat's card shows the colors and markings that its name speaks of, and nothing covers any card's
+   name or its warning.
 8. The picture is only ever saved under a name that ends in `.svg`, and a refused command changes no
    file.
 9. Every pair of dogs that fits all that I typed counts, by its exact weight, and no other pair does.
    A coat is listed just when such a pair can have it.
 10. A red dog is never taken to be free of merle because of its looks or its puppies. Only its typed
     alleles can clear it.
+11. `--top` changes no coat's chance, and the chances on the lines add up to exactly one.
+12. Each possible coat is either shown or counted among the rest, and never both.
 
 ## Other rules that a user would notice
 - The alternatives of an either-or are equally likely, and independent of any other's, so `B/B|b`
@@ -61,18 +66,20 @@
 - An argument looks like an option if it's two dashes, a letter, and then only letters and dashes up
   to its end or an `=`. A letter may be of any alphabet. If it isn't one of the options, the first
   such is named as unknown, with exit code 2, even beside `--help`. That doesn't apply after `--`, or
-  to the file of `--out` or `-o`, or to the puppies of `--had`.
+  to the file of `--out` or `-o`, the puppies of `--had` or the number of `--top`.
 - An option is suggested if, leaving aside capitals and dashes, it's one slip from what was typed, or
   either begins the other.
 - Any other argument that starts with a dash is read as a genotype, unless it's one of the options.
   So `-o` needs a space before its file.
 - A picture's name that doesn't end in `.svg` is a wrong command line, with exit code 2, and the
   ending is never added. If `--out` is repeated, each name must have it, and the last is used.
+- The number of `--top` may have leading zeros, but no sign or spaces. The argument after `--top` is
+  taken as its number, whatever it is, and a missing number is refused with the range too.
 - If the picture can't be saved, the list is still printed, any earlier picture is left as it was,
   and the exit code is 1. If the list can't be printed, no picture is saved.
 - The picture's captions give each parent's look and tests, the earlier puppies as they were ordered,
   and the notes. A long caption goes on to more lines. A card whose fraction is too long for it has
-  just the percentage, except as in the question above.
+  just the percentage.
 - A portrait is an illustration: every patched merle has blue eyes, and a coat always gets the same
   patches. Merle fades the fur, but not the points, their stripes or a mask. A merle's other stripes
   and its tips are a faded shade of its own pigment, partway to the color of its fur.
