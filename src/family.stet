@@ -16,8 +16,3 @@ pub const max_puppies = 20
 pub type Puppies = List<Look> where it.size <= max_puppies
 
 pub data Family { mother: Dog, father: Dog, puppies: Puppies }
-
-// Whether it's just two genotypes.
-pub fn Family.is_plain(self) -> Bool {
-  @mother.look is none and @father.look is none and @puppies.is_empty()
-}

@@ -118,7 +118,7 @@ fn main() -> u8 {
     any cli.read<Options>(_, _, _, _, _) returned options { is_litter(outcomes, options) }
   }
 
-  claim before sheet.svg(outcomes, _, _) {
+  claim before sheet.svg(outcomes, _) {
     any cli.read<Options>(_, _, _, _, _) returned options { is_litter(outcomes, options) }
   }
 
@@ -145,10 +145,7 @@ fn main() -> u8 {
   print_list(outcomes, notes) catch e { return io.report(1, "coats: the list is incomplete: {e}") }
 
   path: Path = if options.out.last() is some(file) { file.path() } else { "litter.svg" }
-
-  // Two plain genotypes keep the picture that they've always had. See the question in NOTES.md.
-  fractions: sheet.Fractions = if family.is_plain() { :on_every_card } else { :where_they_fit }
-  picture = sheet.svg(outcomes, report.captions(family) + notes, fractions)
+  picture = sheet.svg(outcomes, report.captions(family) + notes)
   io.save_or_print(path, add => add(picture)) catch e {
     return io.report(1, "coats: the picture wasn't saved: {e}")
   }

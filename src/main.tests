@@ -542,7 +542,7 @@ test "--hda suggests --had" with scenarios {
   })
 }
 
-test "a long fraction is left off its card, unless there are just two genotypes" with scenarios {
+test "a long fraction is left off its card, even for two plain genotypes" with scenarios {
   with_tool(() => {
     mother = "'E|e|Em/Em b/B|b D|d/D kbr/kbr|ky|KB aw|a|at|Ay/a|at|Ay M|m/M|m'"
     father = "'e|E/E B/b|B D|d/D|d ky|kbr/kbr|KB|ky Ay|at|aw|a/at|Ay|a M|m/M|m'"
@@ -552,6 +552,6 @@ test "a long fraction is left off its card, unless there are just two genotypes"
     fractions = rows.filter_map(row => row.words().first())
     longest = fractions.max_by(it => it.size) else panic("nothing is listed")
     picture = read_file("litter.svg") else panic("it wasn't saved")
-    expect longest.size > 16 and picture.contains(longest) == (had == "")
+    expect longest.size > 16 and not picture.contains(longest)
   })
 }

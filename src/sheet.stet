@@ -17,28 +17,21 @@ const caption_width = 88
 // As many characters of a fraction and its percentage as fit across a card.
 const odds_width = 23
 
-// Which cards have their fraction. Each has its percentage.
-pub type Fractions = on_every_card | where_they_fit
-
 // `captions` are for the top of the picture, and a long one takes several lines.
-pub fn svg(outcomes: [Outcome], captions: [Text], fractions: Fractions = :where_they_fit) -> Text {
-  claim result == drawing(outcomes, caption_lines(captions), fractions).xml()
+pub fn svg(outcomes: [Outcome], captions: [Text]) -> Text {
+  claim result == drawing(outcomes, caption_lines(captions)).xml()
 
-  drawing(outcomes, caption_lines(captions), fractions).xml()
+  drawing(outcomes, caption_lines(captions)).xml()
 }
 
 fn caption_lines(captions: [Text]) -> List<Text> {
   captions.flat_map(caption => wrap(caption, caption_width))
 }
 
-fn drawing(outcomes: [Outcome], captions: [Text], fractions: Fractions) -> Html {
+fn drawing(outcomes: [Outcome], captions: [Text]) -> Html {
   // Every outcome's card is in the picture, at the place that the layout gives it.
   claim every at, outcome in outcomes {
-    if placed_card(
-      outcome,
-      Layout(outcomes.size, captions.size).corner(at),
-      fractions,
-    ) returns placed {
+    if placed_card(outcome, Layout(outcomes.size, captions.size).corner(at)) returns placed {
       result.text().contains(placed.text())
     }
   }
@@ -51,12 +44,12 @@ fn drawing(outcomes: [Outcome], captions: [Text], fractions: Fractions) -> Html 
 
   for at, outcome in outcomes {
     invariant every done in 0..at {
-      if placed_card(outcomes[done], sheet.corner(done), fractions) returns placed {
+      if placed_card(outcomes[done], sheet.corner(done)) returns placed {
         parts.text().contains(placed.text())
       }
     }
 
-    parts.add(placed_card(outcome, sheet.corner(at), fractions))
+    parts.add(placed_card(outcome, sheet.corner(at)))
   }
 
   page(sheet.width(), sheet.height(), portrait.definitions(), parts)
@@ -78,15 +71,15 @@ fn page(width: Int, height: Int, definitions: Html, parts: Html) -> Html {
     """
 }
 
-fn placed_card(outcome: Outcome, corner: layout.Corner, fractions: Fractions) -> Html {
-  claim result.text().contains(card(outcome, fractions).text())
+fn placed_card(outcome: Outcome, corner: layout.Corner) -> Html {
+  claim result.text().contains(card(outcome).text())
   claim result.text()
     .starts_with("<g class='outcome' transform='translate({corner.x} {corner.y})'>")
 
-  "<g class='outcome' transform='translate({corner.x} {corner.y})'>\n{card(outcome, fractions)}\n</g>\n"
+  "<g class='outcome' transform='translate({corner.x} {corner.y})'>\n{card(outcome)}\n</g>\n"
 }
 
-fn card(outcome: Outcome, fractions: Fractions) -> Html {
+fn card(outcome: Outcome) -> Html {
   // Patches are drawn just for a coat that carries merle, and isn't recessive red.
   claim (portrait.patches_layer called)
     == (outcome.coat.merle is not :absent and outcome.coat.pattern is not :red)
@@ -113,7 +106,7 @@ fn card(outcome: Outcome, fractions: Fractions) -> Html {
   }
 
   seed = crc.crc32(0, outcome.coat.name())  // So a coat looks the same in every litter.
-  odds = odds_text(outcome.chance, fractions)
+  odds = odds_text(outcome.chance)
   """
     <rect width="{card_width}" height="{card_height}" rx="6" fill="#fff" stroke="#d8d2c4"/>
     <rect x="8" y="8" width="{card_width - 16}" height="{portrait.size + 4}" rx="4" fill="#c9ddd3"/>
@@ -127,10 +120,10 @@ fn card(outcome: Outcome, fractions: Fractions) -> Html {
     """
 }
 
-fn odds_text(odds: Chance, fractions: Fractions) -> Text {
+fn odds_text(odds: Chance) -> Text {
   percent = chance.percent_text(odds)
   both = "{chance.fraction_text(odds)} ({percent})"
-  if fractions is :on_every_card or both.size <= odds_width { both } else { percent }
+  if both.size <= odds_width { both } else { percent }
 }
 
 fn wrap(text: Str, width: Int) -> List<Text> {

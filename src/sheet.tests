@@ -108,9 +108,8 @@ test "a coat gets the same patches in every litter, and another coat gets others
 }
 
 test "a fraction that's too long for its card is left off, and the percentage stays" {
-  expect odds_text(chance.of(1_000_000, 3_000_001), :where_they_fit) == "1000000/3000001 (33.3%)"
-  expect odds_text(chance.of(9_999_998, 9_999_999), :where_they_fit) == ">99.9%"
-  expect odds_text(chance.of(9_999_998, 9_999_999), :on_every_card) == "9999998/9999999 (>99.9%)"
+  expect odds_text(chance.of(1_000_000, 3_000_001)) == "1000000/3000001 (33.3%)"
+  expect odds_text(chance.of(9_999_998, 9_999_999)) == ">99.9%"
 }
 
 test "a long caption goes on to more lines, which are above the cards" {
