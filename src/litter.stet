@@ -218,7 +218,7 @@ fn can_have(mother: Dog, father: Dog, puppies: [Look]) -> Bool {
   Feature.all.all(feature => tally.has_weight(mother, father, puppies, feature))
 }
 
-fn total(numbers: [Nat]) -> Nat {
+pub fn total(numbers: [Nat]) -> Nat {
   claim result.value() == numbers.sum(it => it.value())
 
   var sum = Nat.zero()
