@@ -6,6 +6,7 @@ import ./family { Dog, Family }
 import ./litter
 import ./report
 import ./sheet
+import ./shortlist { Row }
 import ./typos
 
 // Lists the coat colors that two dogs' puppies may have, with the chance of each, and saves a
@@ -90,10 +91,10 @@ fn read_family(options: Options) -> Family? {
   }
 }
 
-fn print_list(outcomes: [litter.Outcome], notes: [Text]) {
-  claim if succeeds { io.printed() == report.listing(outcomes, notes) }
+fn print_list(rows: [Row], notes: [Text]) {
+  claim if succeeds { io.printed() == report.listing(rows, notes) }
 
-  list = report.listing(outcomes, notes)
+  list = report.listing(rows, notes)
   io.with_stdout(add => add(list))
 }
 
@@ -114,12 +115,12 @@ fn main() -> u8 {
 
   // What's printed and drawn is the next litter of the family that was typed, and some pair of dogs
   // fits that family, so the list isn't empty.
-  claim before print_list(outcomes, _) {
-    any cli.read<Options>(_, _, _, _, _) returned options { is_litter(outcomes, options) }
+  claim before print_list(rows, _) {
+    any cli.read<Options>(_, _, _, _, _) returned options { is_litter(rows, options) }
   }
 
-  claim before sheet.svg(outcomes, _) {
-    any cli.read<Options>(_, _, _, _, _) returned options { is_litter(outcomes, options) }
+  claim before sheet.svg(rows, _) {
+    any cli.read<Options>(_, _, _, _, _) returned options { is_litter(rows, options) }
   }
 
   // It only reports success once the list is printed and the picture is saved.
@@ -142,10 +143,11 @@ fn main() -> u8 {
   family = read_family(options) else return 2
   outcomes = litter.cross(family)
   notes = report.notes(outcomes, family)
-  print_list(outcomes, notes) catch e { return io.report(1, "coats: the list is incomplete: {e}") }
+  rows = shortlist.rows(outcomes, none)
+  print_list(rows, notes) catch e { return io.report(1, "coats: the list is incomplete: {e}") }
 
   path: Path = if options.out.last() is some(file) { file.path() } else { "litter.svg" }
-  picture = sheet.svg(outcomes, report.captions(family) + notes)
+  picture = sheet.svg(rows, report.captions(family) + notes)
   io.save_or_print(path, add => add(picture)) catch e {
     return io.report(1, "coats: the picture wasn't saved: {e}")
   }
@@ -170,8 +172,10 @@ spec fn describes(options: Options, family: Family) -> Bool {
     and family == typed
 }
 
-spec fn is_litter(outcomes: [litter.Outcome], options: Options) -> Bool {
+spec fn is_litter(rows: [Row], options: Options) -> Bool {
   any family: Family {
-    describes(options, family) and litter.is_possible(family) and outcomes == litter.cross(family)
+    describes(options, family)
+      and litter.is_possible(family)
+      and rows == shortlist.rows(litter.cross(family), none)
   }
 }

@@ -7,35 +7,36 @@ import ./family { Family }
 import ./genes { Locus }
 import ./litter { Outcome }
 import ./notation { Mistake }
+import ./shortlist { Row }
 
-// A line for each outcome, and then any notes.
-pub fn listing(outcomes: [Outcome], notes: [Text]) -> Text {
-  claim result.starts_with(lines(outcomes).join(""))
+// A line for each row, and then any notes.
+pub fn listing(rows: [Row], notes: [Text]) -> Text {
+  claim result.starts_with(lines(rows).join(""))
 
-  var text = lines(outcomes).join("")
+  var text = lines(rows).join("")
   if not notes.is_empty() { text.add("\n{notes.join("\n")}\n") }
   text
 }
 
 // The fractions and the percentages are aligned on the right.
-fn lines(outcomes: [Outcome]) -> List<Text> {
-  // Each outcome has a line, which ends with its name, and then the warning if it's a double merle.
-  claim result.size == outcomes.size
-  claim every at, outcome in outcomes {
-    if outcome.coat.merle is :double {
-      result[at].ends_with("  {outcome.coat.name()}  [Health warning: may be deaf or blind]\n")
+fn lines(rows: [Row]) -> List<Text> {
+  // Each row has a line, which ends with its name, and then the warning if it has a double merle.
+  claim result.size == rows.size
+  claim every at, row in rows {
+    if row.has_double_merle() {
+      result[at].ends_with("  {row.name()}  [Health warning: may be deaf or blind]\n")
     } else {
-      result[at].ends_with("  {outcome.coat.name()}\n")
+      result[at].ends_with("  {row.name()}\n")
     }
   }
 
-  fraction_width = outcomes.map(it => chance.fraction_text(it.chance).size).max() else 0
-  percent_width = outcomes.map(it => chance.percent_text(it.chance).size).max() else 0
-  outcomes.map(outcome => {
-    fraction = chance.fraction_text(outcome.chance).pad_start(fraction_width)
-    percent = chance.percent_text(outcome.chance).pad_start(percent_width)
-    warning = if outcome.coat.needs_warning() { "  [{coat.warning}]" } else { "" }
-    "{fraction}  {percent}  {outcome.coat.name()}{warning}\n"
+  fraction_width = rows.map(it => chance.fraction_text(it.chance).size).max() else 0
+  percent_width = rows.map(it => chance.percent_text(it.chance).size).max() else 0
+  rows.map(row => {
+    fraction = chance.fraction_text(row.chance).pad_start(fraction_width)
+    percent = chance.percent_text(row.chance).pad_start(percent_width)
+    warning = if row.needs_warning() { "  [{coat.warning}]" } else { "" }
+    "{fraction}  {percent}  {row.name()}{warning}\n"
   })
 }
 

@@ -3,12 +3,26 @@ import ./looks
 
 test "a line has the health warning just when it's for a double merle" {
   coats = all_coats()
-  text = listing(coats.map(coat => Outcome { coat, chance: chance.of(1, 168) }), [])
+  text = listing(coats.map(coat => Row { chance: chance.of(1, 168), subject: :coat(coat) }), [])
   expect text.lines().size == coats.size
   for at, line in text.lines() {
     expect line.contains(coats[at].name())
     expect line.contains("Health warning") == (coats[at].merle is :double)
   }
+}
+
+test "the line for the rest has the warning just when it counts a double merle" {
+  (doubles, others) = (
+    all_coats().filter(it => it.merle is :double),
+    all_coats().filter(it => it.merle is not :double),
+  )
+  (coats, words) = each(
+    (copy others, "112 other coats"),
+    (others + doubles[..1], "113 other coats, including 1 double merle  [{coat.warning}]"),
+    (doubles[..2] + others[..1], "3 other coats, including 2 double merles  [{coat.warning}]"),
+  )
+  expect listing([Row { chance: chance.of(2, 8), subject: :rest(coats) }], [])
+    == "1/4  25.0%  {words}\n"
 }
 
 test "whatever is typed, a mistake's position is inside it or just past its end" (

@@ -2,7 +2,7 @@ import ./coat { all_coats }
 
 // Returns the source of each coat's card.
 fn cards(coats: [coat.Coat]) -> List<Text> {
-  picture = svg(coats.map(coat => Outcome { coat, chance: chance.of(1, 16) }), [])
+  picture = svg(coats.map(coat => Row { chance: chance.of(1, 16), subject: :coat(coat) }), [])
   picture.split_text("class='outcome'")[1..].map(card => "{card}")
 }
 
@@ -59,8 +59,8 @@ fn between(text: Str, before: Str, after: Str) -> List<Text> {
 }
 
 test "each shape that the picture refers to is defined once, and each that's defined is used" {
-  outcomes = all_coats().map(coat => Outcome { coat, chance: chance.of(1, 168) })
-  picture = svg(outcomes, []).replace("'", "\"")
+  rows = all_coats().map(coat => Row { chance: chance.of(1, 168), subject: :coat(coat) })
+  picture = svg(rows, []).replace("'", "\"")
   defined = between(picture, " id=\"", "\"")
   used = between(picture, "href=\"#", "\"") + between(picture, "url(#", ")")
   expect Set.of(used) == Set.of(defined)
@@ -84,8 +84,8 @@ fn area_of(card: Str) -> Area {
 test "the cards are on the sheet and below the captions, and none covers another" {
   count = each(1, 3, 4, 5, 26, 168)
   black = coat.Coat { pigment: :black, pattern: :solid, merle: :absent }
-  outcomes = List.filled(count, Outcome { coat: black, chance: chance.of(1, 168) })
-  picture = svg(outcomes, ["first", "second", "last"]).replace("'", "\"")
+  rows = List.filled(count, Row { chance: chance.of(1, 168), subject: :coat(black) })
+  picture = svg(rows, ["first", "second", "last"]).replace("'", "\"")
   last_caption =
     picture.lines().first_where(line => line.contains(">last<")) else panic("it's lost")
   areas = picture.split_text("class=\"outcome\"")[1..].map(area_of)
@@ -114,10 +114,31 @@ test "a fraction that's too long for its card is left off, and the percentage st
 
 test "a long caption goes on to more lines, which are above the cards" {
   caption = "Earlier puppies: {"double lilac wolf sable brindle merle with a mask, ".repeat(19)}red"
-  picture = svg([Outcome { coat: all_coats()[0], chance: chance.of(1, 1) }], [caption, "last"])
+  picture =
+    svg([Row { chance: chance.of(1, 1), subject: :coat(all_coats()[0]) }], [caption, "last"])
   lines = between(picture, "font-size='13'>", "<")
   expect lines.join(" ") == "{caption} last" and lines.all(line => line.size <= caption_width)
 
   card = area_of(picture.replace("'", "\"").split_text("class=\"outcome\"")[1])
   expect caption_baseline(lines.size - 1) < card.top
+}
+
+// Returns the source of the card for these coats, when they're the rest.
+fn rest_card(coats: List<Coat>) -> Text {
+  card(Row { chance: chance.of(1, 4), subject: :rest(coats) }).xml()
+}
+
+fn words_on(source: Str) -> List<Text> {
+  between(source, "<text ", "</text>").map(it => "{it.cut('>').1 else ""}")
+}
+
+test "the card for the rest has their chance and count, and no portrait" {
+  source = rest_card(all_coats().filter(it => it.merle is not :double))
+  expect words_on(source) == ["1/4 (25.0%)", "112 other coats"]
+  expect source.count("<rect") == 1 and not source.contains("<use") and not source.contains("<path")
+}
+
+test "the card for the rest has the warning if they include a double merle" {
+  expect words_on(rest_card(all_coats()))
+    == ["1/4 (25.0%)", "168 other coats, including", "56 double merles", coat.warning]
 }

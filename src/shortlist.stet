@@ -7,6 +7,38 @@ import ./litter { Outcome }
 pub data Row { chance: Chance, subject: Subject }
 pub type Subject = coat(Coat) | rest(List<Coat>)
 
+pub fn Row.name(self) -> Text {
+  match @subject {
+    :coat(coat) => coat.name()
+    :rest(coats) => rest_name(coats)
+  }
+}
+
+// It counts any double merles, so that their warning isn't taken to be for every coat.
+fn rest_name(coats: [Coat]) -> Text {
+  doubles = coats.count(it => it.needs_warning())
+  if doubles == 0 { return "{coats.size} other coats" }
+  "{coats.size} other coats, including {doubles.with_noun("double merle", "double merles")}"
+}
+
+// A double merle doesn't lose its warning by being counted among the rest.
+pub fn Row.needs_warning(self) -> Bool {
+  match @subject {
+    :coat(coat) => coat.needs_warning()
+    :rest(coats) => coats.any(it => it.needs_warning())
+  }
+}
+
+// The coats that a row stands for.
+pub spec fn Row.coats(self) -> [Coat] {
+  match @subject {
+    :coat(coat) => [coat]
+    :rest(coats) => coats
+  }
+}
+
+pub spec fn Row.has_double_merle(self) -> Bool { @coats().any(it => it.merle is :double) }
+
 pub type Top = Int where 1 <= it <= 999
 
 // `outcomes` is a whole litter, the likeliest first. With no `top`, each has a row of its own.
