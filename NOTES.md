@@ -73,8 +73,8 @@
   So `-o` needs a space before its file.
 - A picture's name that doesn't end in `.svg` is a wrong command line, with exit code 2, and the
   ending is never added. If `--out` is repeated, each name must have it, and the last is used.
-- The number of `--top` may have leading zeros, but no sign or spaces. The argument after `--top` is
-  taken as its number, whatever it is, and a missing number is refused with the range too.
+- The number of `--top` may have leading zeros, but no sign or spaces. A missing number is refused
+  with the range too, and so is an option or a parent in its place.
 - If the picture can't be saved, the list is still printed, any earlier picture is left as it was,
   and the exit code is 1. If the list can't be printed, no picture is saved.
 - The picture's captions give each parent's look and tests, the earlier puppies as they were ordered,

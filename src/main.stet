@@ -6,7 +6,7 @@ import ./family { Dog, Family }
 import ./litter
 import ./report
 import ./sheet
-import ./shortlist { Row }
+import ./shortlist { Row, Top }
 import ./typos
 
 // Lists the coat colors that two dogs' puppies may have, with the chance of each, and saves a
@@ -22,22 +22,37 @@ import ./typos
 // Give --had the names of up to 20 puppies that these two have had, as in "black, black, liver".
 // Give whole litters, since picking unusual puppies skews the chances.
 //
+// --top N shows the N likeliest coats, and any that tie with the last. If two or more are left,
+// they're summed up on one line and one card. N is from 1 to 999, and the last one given is used.
+//
 // The picture is an SVG, so its name must end in .svg. It replaces any file of that name.
 // If --out is repeated, the last name is used.
 data Options {
   mother: cli.AnyText,     // her genotype or looks, in quotes
   father: cli.AnyText,     // his genotype or looks, in quotes
   had: List<cli.AnyText>,  // their earlier puppies, with commas between
+  top: List<TopText>,      // show just the N likeliest coats
   out: List<SvgFile>,      // where to save the picture (litter.svg if not given)
 }
 
 // The genotypes are AnyText so that one like "-/e" is rejected with its position, and not as an
 // unknown option. That leaves mistyped options to typos.stet, which has to know of any new one.
 // `had` is AnyText too, so that a name with a dash is rejected with its position.
-// `out` is a List so that every name that's given is checked, and not just the last.
+// `top` and `out` are Lists so that every value that's given is checked, and not just the last.
 Options is cli.Cli {
-  mother as "MOTHER", father as "FATHER", had as "--had PUPPIES", out as "-o --out FILE"
+  mother as "MOTHER",
+  father as "FATHER",
+  had as "--had PUPPIES",
+  top as "--top N",
+  out as "-o --out FILE"
 }
+
+// It's read as text, since std/cli would let a number have a sign.
+type TopText = Text where parse_top(it) is not none
+
+fn parse_top(typed: Str) -> Top? { Top.of(try typed.parse_digits(10)) }
+
+fn chosen_top(options: Options) -> Top? { parse_top(try options.top.last()) }
 
 type SvgFile = cli.File
   where has_svg_ending(it.path().bytes), "the picture is an SVG, so its name must end in .svg"
@@ -50,6 +65,10 @@ fn has_svg_ending(name: [u8]) -> Bool {
 
 // Prints what's wrong with the command line, and returns the exit code.
 fn refuse(error: cli.Error) -> u8 {
+  if is_about_top(error, Env.args().map(it => "{it}")) {
+    return cli.report(cli.invalid("coats", "--top: N must be a whole number from 1 to 999"))
+  }
+
   code = cli.report(error)
 
   // A name such as "-" is refused before its ending is looked at.
@@ -58,6 +77,14 @@ fn refuse(error: cli.Error) -> u8 {
   }
 
   code
+}
+
+// If N is forgotten, --top takes a parent in its place, and std/cli only says that one is missing.
+fn is_about_top(error: cli.Error, arguments: [Text]) -> Bool {
+  if error.reason is not :too_few { return "{error.name}" == "--top" }
+  any at in 1..arguments.size {
+    arguments[at - 1] == "--top" and parse_top(arguments[at]) is none
+  }
 }
 
 // Returns none after printing what's wrong.
@@ -143,7 +170,7 @@ fn main() -> u8 {
   family = read_family(options) else return 2
   outcomes = litter.cross(family)
   notes = report.notes(outcomes, family)
-  rows = shortlist.rows(outcomes, none)
+  rows = shortlist.rows(outcomes, chosen_top(options))
   print_list(rows, notes) catch e { return io.report(1, "coats: the list is incomplete: {e}") }
 
   path: Path = if options.out.last() is some(file) { file.path() } else { "litter.svg" }
@@ -176,6 +203,6 @@ spec fn is_litter(rows: [Row], options: Options) -> Bool {
   any family: Family {
     describes(options, family)
       and litter.is_possible(family)
-      and rows == shortlist.rows(litter.cross(family), none)
+      and rows == shortlist.rows(litter.cross(family), chosen_top(options))
   }
 }

@@ -279,7 +279,7 @@ test "each typo of each option in the help is named, wherever it stands" with sc
     before = all_files()
     help = run_command("--help").stdout
     options = help.words().filter_map(word => word.strip_prefix("--"))
-    expect options.has("out") and options.has("had") and options.has("help")
+    expect ["out", "had", "top", "help"].all(option => options.has(option))
     for option in Set.of(options.map(word => "{word}")) {
       for typo in typos_of(option) {
         for line in [
@@ -553,5 +553,137 @@ test "a long fraction is left off its card, even for two plain genotypes" with s
     longest = fractions.max_by(it => it.size) else panic("nothing is listed")
     picture = read_file("litter.svg") else panic("it wasn't saved")
     expect longest.size > 16 and not picture.contains(longest)
+  })
+}
+
+const two_blacks = "'looks black' 'looks black'"
+
+test "--top shows the likeliest coats and their ties, and sums up the rest" with scenarios {
+  with_tool(() => {
+    result = run_command("{two_blacks} {each("--top 2", "--top=3", "--top 002")}")
+    expect result.exit_code == 0
+    expect result.stdout == """
+      820/1323  62.0%  black
+      205/2646   7.7%  blue
+      205/2646   7.7%  liver
+      298/1323  22.5%  53 other coats
+
+      {untested}
+
+      """
+    cards = (read_file("litter.svg") else panic("it wasn't saved")).split_text("class='outcome'")
+    expect cards.size == 5 and cards[1].contains(">black<") and cards[3].contains(">liver<")
+    expect cards[4].contains(">298/1323 (22.5%)<") and cards[4].contains(">53 other coats<")
+  })
+}
+
+test "the rest come last, even if they're likelier than any coat" with scenarios {
+  with_tool(() => {
+    dog = "'E/e B/b D/d KB/KB a/a m/m'"
+    expect run_command("{dog} {dog} --top 1").stdout
+      == "27/64  42.2%  black\n37/64  57.8%  7 other coats\n"
+  })
+}
+
+test "if --top would leave one coat or none, it changes nothing" with scenarios {
+  with_tool(() => {
+    (parents, top, stdout) = each(
+      ("'E/E B/b D/D KB/KB at/at m/m' ".repeat(2), 1, "3/4  75.0%  black\n1/4  25.0%  liver\n"),
+      (
+        "'E/E B/B|b D/d KB/KB a/a m/m' 'E/E b/b d/d KB/KB a/a m/m'",
+        999,
+        """
+          3/8  37.5%  black
+          3/8  37.5%  blue
+          1/8  12.5%  lilac
+          1/8  12.5%  liver
+
+          The alternatives of each either-or are counted as equally likely.
+
+          """,
+      ),
+    )
+    expect run_command("{parents} --top {top}").stdout == stdout
+    expect run_command("{parents} --out all.svg").stdout == stdout
+    expect read_file("litter.svg") == read_file("all.svg")
+  })
+}
+
+test "the columns are aligned over the lines that --top prints" with scenarios {
+  with_tool(() => {
+    parents = "'looks black with tan points' 'looks blue merle with tan points'"
+    expect run_command("{parents} --top 4").stdout == """
+      2048/6561  31.2%  black with tan points
+      2048/6561  31.2%  blue merle with tan points
+         32/729   4.4%  red
+         32/729   4.4%  red (hidden merle)
+      1889/6561  28.8%  20 other coats
+
+      {untested}
+
+      """
+  })
+}
+
+test "the last --top is used, and the rest's card leaves off a long fraction" with scenarios {
+  with_tool(() => {
+    line = "'looks red; B/b' 'looks black' --top 999 --had 'black, black, liver' --top 3"
+    expect run_command(line).stdout == """
+        4086389297/7787545600  52.5%  black
+       4086389297/23362636800  17.5%  liver
+       4086389297/70087910400   5.8%  blue merle
+      16964849539/70087910400  24.2%  109 other coats
+
+      The mother's chance of hiding merle is 1/5.
+      {untested}
+
+      """
+    expect read_file("litter.svg") is some(picture) and picture.contains(">24.2%<")
+  })
+}
+
+test "double merles among the rest keep their warning and their note" with scenarios {
+  with_tool(() => {
+    dog = "'EE Bb DD KBKB aa Mm'"
+    expect run_command("{dog} {dog} --top 1").stdout == """
+      3/8  37.5%  blue merle
+      5/8  62.5%  5 other coats, including 2 double merles  [Health warning: may be deaf or blind]
+
+      Each puppy's chance of being a double merle is 1/4.
+
+      """
+    picture = read_file("litter.svg") else panic("it wasn't saved")
+    expect picture.count("Health warning") == 1 and picture.contains("double merle is 1/4.")
+  })
+}
+
+test "any --top but digits from 1 to 999 is refused with that range" with scenarios {
+  with_tool(() => {
+    out_of_range = refusal("--top: N must be a whole number from 1 to 999")
+    write_file("litter.svg", "an earlier picture")
+    before = all_files()
+    for top in [
+      "0", "000", "1000", "-1", "+3", "2.0", "1e2", "0x3", "1_0", "' 3'", "''", "two", "٣", "--otu",
+      "--help", "18446744073709551619",
+    ] {
+      for tops in ["--top {top}", "--top={top}", "--top {top} --top 3", "--top 3 --top {top}"] {
+        expect run_command("{two_blacks} {tops}") == out_of_range
+      }
+    }
+
+    for line in ["{two_blacks} --top", "--top {two_blacks}", "{two_blacks} --top --out rex.svg"] {
+      expect run_command(line) == out_of_range
+    }
+
+    expect run_command("--top 3 {black}").stderr.contains("too few arguments")
+    expect all_files() == before
+  })
+}
+
+test "--tpo suggests --top, and the help gives its range" with scenarios {
+  with_tool(() => {
+    expect run_command("{two_blacks} --tpo 3")
+      == refusal("unknown option --tpo. Did you mean --top?")
+    expect run_command("--help").stdout.contains("N is from 1 to 999")
   })
 }

@@ -1,7 +1,7 @@
 // Finds a mistyped option. A genotype may start with a dash, so std/cli would take it for one.
 import unicode
 
-const options: List<Text> = ["--out", "--help", "--had"]
+const options: List<Text> = ["--out", "--help", "--had", "--top"]
 
 // Says what's wrong with the first argument that looks like an option, but isn't one.
 pub fn complaint(arguments: [Text]) -> Text? {
@@ -9,9 +9,10 @@ pub fn complaint(arguments: [Text]) -> Text? {
   claim if result is not none {
     any argument in arguments {
       argument.starts_with("--")
-        and argument is not "--" | "--help" | "--out" | "--had"
+        and argument is not "--" | "--help" | "--out" | "--had" | "--top"
         and not argument.starts_with("--out=")
         and not argument.starts_with("--had=")
+        and not argument.starts_with("--top=")
     }
   }
 
@@ -19,7 +20,7 @@ pub fn complaint(arguments: [Text]) -> Text? {
   for argument in arguments {
     if is_value {
       is_value = false
-    } else if argument is "-o" | "--out" | "--had" {
+    } else if argument is "-o" | "--out" | "--had" | "--top" {
       is_value = true
     } else if argument == "--" {
       return none
