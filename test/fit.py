@@ -21,6 +21,8 @@ COMMANDS = [
     ["looks red", "looks black", "--had", ", ".join(["black", "red", "blue merle", "sable"] * 5)],
     ["looks red; Bb", "looks black", "--had", "black, black, liver"],
     ["looks black; EE KBKB", "looks lilac; EE KBKB", "--had", ", ".join(["black"] * 9)],
+    # The card for the rest, with about the most words that it can have.
+    ["looks red", "looks blue merle", "--had", "blue merle", "--top", "1"],
 ]
 
 SCRIPT = """
@@ -29,8 +31,10 @@ const label = text => ({ text: text.textContent, ...box(text) })
 document.body.textContent = JSON.stringify([...document.querySelectorAll("svg")].map(svg => ({
   sheet: box(svg),
   captions: [...svg.querySelectorAll(":scope > text")].slice(1).map(label),
-  cards: [...svg.querySelectorAll(".outcome")].map(card =>
-    ({ frame: box(card.querySelector("rect")), odds: label(card.querySelector("text")) })),
+  cards: [...svg.querySelectorAll(".outcome")].map(card => ({
+    frame: box(card.querySelector("rect")),
+    labels: [...card.querySelectorAll("text")].map(label),
+  })),
 })))
 """
 
@@ -58,7 +62,7 @@ def is_across(label, area):
 
 
 has_fraction = set()
-for (mother, father, _, had), listed, picture in zip(COMMANDS, lists, pictures):
+for (mother, father, _, had, *_), listed, picture in zip(COMMANDS, lists, pictures):
     rows, notes = (part.splitlines() for part in listed.split("\n\n"))
     captions = [f"Mother: {mother}", f"Father: {father}", f"Earlier puppies: {had}", *notes]
     words = " ".join(caption["text"] for caption in picture["captions"])
@@ -70,8 +74,9 @@ for (mother, father, _, had), listed, picture in zip(COMMANDS, lists, pictures):
     assert len(picture["cards"]) == len(rows)
     for card, row in zip(picture["cards"], rows):
         fraction, percent = row.split()[:2]
-        assert card["odds"]["text"] in [f"{fraction} ({percent})", percent], row
-        assert is_across(card["odds"], card["frame"]), row
-        has_fraction.add("/" in card["odds"]["text"])
+        odds = card["labels"][0]["text"]
+        assert odds in [f"{fraction} ({percent})", percent], row
+        assert all(is_across(label, card["frame"]) for label in card["labels"]), row
+        has_fraction.add("/" in odds)
 
 assert has_fraction == {True, False}

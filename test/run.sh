@@ -51,3 +51,36 @@ assert sum(chances) == 1 and chances == sorted(chances, reverse=True)
 assert [row.split()[0] for row in rows] == [str(chance) for chance in chances]
 PYTHON
 done
+
+# With --top, the largest lists keep their first lines and their notes, and the rest add up.
+for puppies in black "$had"; do
+    "$PROGRAM" 'looks red' "$unknown" --had "$puppies" > all
+    for top in 1 10 160 999; do
+        "$PROGRAM" 'looks red' "$unknown" --had "$puppies" --top "$top" > list
+        python3 - "$top" <<'PYTHON'
+import sys
+from fractions import Fraction
+from xml.etree import ElementTree
+
+(everything, all_notes), (rows, notes) = (open(f).read().split("\n\n") for f in ["all", "list"])
+everything, rows = ([row.split() for row in text.splitlines()] for text in [everything, rows])
+assert notes == all_notes and sum(Fraction(row[0]) for row in rows) == 1
+
+least = Fraction(everything[:int(sys.argv[1])][-1][0])
+rest = [row for row in everything if Fraction(row[0]) < least]
+if len(rest) <= 1:
+    assert rows == everything
+else:
+    assert rows[:-1] + rest == everything and rows[-1][2:4] == [str(len(rest)), "other"]
+    assert ("warning:" in rows[-1]) == any("warning:" in row for row in rest)
+
+cards = ElementTree.parse("litter.svg").findall("*[@class='outcome']")
+assert len(cards) == len(rows)
+for card, row in zip(cards, rows):
+    words = " ".join(row[1:]).translate(str.maketrans("", "", "()[]")).split()
+    label = " ".join(card.itertext()).translate(str.maketrans("", "", "()")).split()
+    assert label in [words, row[:1] + words], row
+    assert (card.find(".//{*}use") is None) == ("other" in row), row
+PYTHON
+    done
+done
