@@ -60,6 +60,28 @@ Each pair of genotypes is then weighed by its chance of having had the puppies, 
 the chances for the next puppy. Tests that can't fit the look are refused, and so are puppies that no
 such pair could have had.
 
+## Just the likeliest coats
+    tmp/coats "looks black" "looks black" --top 2
+
+begins
+
+    820/1323  62.0%  black
+    205/2646   7.7%  blue
+    205/2646   7.7%  liver
+    298/1323  22.5%  53 other coats
+
+`--top N` shows the N likeliest coats, and any with exactly the same chance as the Nth. The last line
+has the total chance and the count of the rest. If that would be one coat or none, all are shown. The
+notes are about the whole litter, as without `--top`. The picture has a card for each line, and the
+one for the rest has no portrait.
+
+If the rest include double merles, their line and their card say how many, and have the warning:
+
+    5/8  62.5%  5 other coats, including 2 double merles  [Health warning: may be deaf or blind]
+
+N is a whole number from 1 to 999, in digits. If `--top` is repeated, each N must be good, and the
+last is used.
+
 ## What's proved, and what's tested
 The proofs cover any run that finishes. They don't rule out a crash.
 
@@ -93,12 +115,13 @@ genotype.
 Proved:
 - The picture is only ever saved under a name that ends in `.svg`, and no other file is written.
 - A command that's refused, with exit code 2, lists nothing and changes no file.
-- The search for mistyped options never refuses a valid genotype, `--out`, `-o`, `--had` or
-  `--help`.
+- The search for mistyped options never refuses a valid genotype, `--out`, `-o`, `--had`, `--top`
+  or `--help`.
 
 These are only tested: that a good name is accepted, that a wrong one is refused with its message,
 and that a mistyped option is found and named, with the one that's close. So is telling a mistyped
-option from a mistyped genotype that starts with two dashes.
+option from a mistyped genotype that starts with two dashes, and reading the N of `--top`: its
+digits, its range, its refusal, and that the last is used.
 
 ### The litter
 Proved:
@@ -120,20 +143,30 @@ The laws and the weights are written out in src/mendel.stet, and dominance in `b
 src/coat.stet. As a check on both, crosses are also tested against Punnett squares, and families
 against a model that tries each pair in turn.
 
+### The likeliest coats
+A row is what a line and a card are made from: one coat, or the rest. Proved, with any N or none:
+- The coats that are shown keep their order and their chances. The rest come last, with the sum of
+  theirs, and the rows' chances add up to exactly one.
+- Each possible coat is either shown or among the rest, and only once. No other coat is either.
+- The rest start at the first drop in chance after the Nth coat, if that leaves two or more.
+  Otherwise, and without `--top`, every coat is shown.
+- If both parents may have `M`, some row is marked for the warning, however small N is.
+
 ### The list and the picture
 Proved:
-- The list and the picture are made from the litter of the parents and puppies that were read.
-- Each outcome has a printed line that ends with its name, and then the warning just when it's a
-  double merle.
-- Each outcome has a card, and a double merle's card has the text of the warning.
+- The list and the picture are made from the rows for the parents, puppies and N that were read.
+- Each row has a printed line that ends with its name, and then the warning just when it's a double
+  merle, or is the rest and includes one.
+- Each row has a card, and the card of any such row has the text of the warning.
 - The places that the cards are given don't overlap, are on the sheet, and are below the captions.
-- The code that paints patches runs for a card just when the puppy has an `M` and isn't red, and that
-  card then has a layer for them. The shapes in that layer are only tested.
+- The code that paints patches runs for a card just when it's for one coat that has an `M` and
+  isn't red, and that card then has a layer for them. The shapes in that layer are only tested.
 
 The picture's proofs stop at its markup, before that's turned into a file. These are only tested:
 - How the chances are written on the lines and cards, the percentages, the order of ties, and the
   notes and captions. That includes the total chance of a double merle, and which parent a note on
   hidden merle is given to.
+- The words for the rest, with their counts, and that their card has no portrait.
 - The names and the colors, on all 168 possible coats, and that no other card has a warning.
 - That each dark marking is clearly darker than what it's painted on, and that a merle's stripes and
   tips are a faded shade of its own pigment.
