@@ -100,28 +100,31 @@ is printing a rejection, with its message and the caret under the mistake.
 
 ### Reading looks and puppies
 Proved:
-- Some genotype fits every parent that's accepted, and some pair fits every family that is. The
-  check of tests against a look passes just when some genotype fits both.
-- Puppies that were read are refused just when no pair that fits could have had them all, and the
-  search finds the first that can't go with those before it.
+- A parent is only accepted if some genotype fits it, and a family only if some pair of genotypes
+  does. Tests are found to fit a look just when some genotype fits both.
+- Once they're read, earlier puppies are refused just when no pair of genotypes that fits the parents
+  could have had them all. The puppy that's picked out is the first that can't go with those before
+  it.
 - A red's name, for a parent or a puppy, is read as saying nothing about merle.
 
 These are only tested: finding the word `looks`, the names, the semicolon and the commas; that each
 of the 160 names gives its own look, and no other name is accepted; the limit of 20; and the
-positions and messages of these refusals. The tested loci are read by the same proved code as a
-genotype.
+positions and messages of these refusals. The loci after a semicolon are read by the same proved code
+as a genotype, but it's only tested that they, and all the puppies, are then kept for the litter.
 
 ### The command line
 Proved:
-- The picture is only ever saved under a name that ends in `.svg`, and no other file is written.
+- The picture is only ever saved under a name that ends in `.svg`, and nothing else is saved. But if
+  that name is a link, the file that it leads to is replaced, even if it isn't an SVG.
 - A command that's refused, with exit code 2, lists nothing and changes no file.
 - The search for mistyped options never refuses a valid genotype, `--out`, `-o`, `--had`, `--top`
   or `--help`.
 
-These are only tested: that a good name is accepted, that a wrong one is refused with its message,
-and that a mistyped option is found and named, with the one that's close. So is telling a mistyped
-option from a mistyped genotype that starts with two dashes, and reading the N of `--top`: its
-digits, its range, its refusal, and that the last is used.
+These are only tested:
+- That the picture gets the name that you gave, and that a wrong name is refused with its message.
+- That a mistyped option is named, with the one that's close, and is told from a mistyped genotype
+  that starts with two dashes.
+- Reading the N of `--top`: its digits, its range, its refusal, and that the last is used.
 
 ### The litter
 Proved:
@@ -132,12 +135,14 @@ Proved:
 - A coat is an outcome just when such a pair can have it, and only once. The likeliest come first.
 - A puppy's coat follows the order of dominance above. It's red just when it has two `e` alleles,
   and is then given no dark markings. Brown and dilute decide the pigment of every coat, red or not.
-- A puppy is marked for the health warning just when it has two `M` alleles.
-- Two `e/e` parents have only red puppies, and every puppy of two `M/M` parents is marked.
-- If both parents may have `M`, even in an either-or or under a red coat, some outcome is marked,
-  whatever puppies they've had. If the typed alleles of both rule it out, no outcome is a merle.
-- A red parent's chance of hiding merle is exact. It's never zero unless its typed alleles have no
-  `M`, whatever its mate and its puppies are.
+- A puppy counts as a double merle, which needs the warning, just when it has two `M` alleles.
+- Two `e/e` parents have only red puppies, and two `M/M` parents have only double merles.
+- If both parents may have `M`, even in an either-or or under a red coat, some outcome is a double
+  merle, whatever puppies they've had. This doesn't cover faint merle: a look that is neither red nor
+  merle counts as having no `M`.
+- If the typed alleles of both parents rule out `M`, no outcome is a merle.
+- For a parent that's given as looking red, the chance of hiding merle is exact. Only its typed
+  alleles can make that zero, and its mate and its puppies can't.
 
 The laws and the weights are written out in src/mendel.stet, and dominance in `by_dominance` in
 src/coat.stet. As a check on both, crosses are also tested against Punnett squares, and families
@@ -148,26 +153,28 @@ A row is what a line and a card are made from: one coat, or the rest. Proved, wi
 - The coats that are shown keep their order and their chances. The rest come last, with the sum of
   theirs, and the rows' chances add up to exactly one.
 - Each possible coat is either shown or among the rest, and only once. No other coat is either.
-- The rest start at the first drop in chance after the Nth coat, if that leaves two or more.
-  Otherwise, and without `--top`, every coat is shown.
-- If both parents may have `M`, some row is marked for the warning, however small N is.
+- The N likeliest coats are shown, with any that tie with the Nth, and the others are the rest. If
+  that leaves fewer than two, or there's no `--top`, every coat is shown.
+- If both parents may have `M`, some row has a double merle, and so the warning, however small N is.
 
 ### The list and the picture
 Proved:
 - The list and the picture are made from the rows for the parents, puppies and N that were read.
-- Each row has a printed line that ends with its name, and then the warning just when it's a double
-  merle, or is the rest and includes one.
-- Each row has a card, and the card of any such row has the text of the warning.
+- Each row has a printed line with its name, and a card.
+- A line ends with the warning just when it's for a double merle, or for the rest when they include
+  one. That row's card has the warning too.
 - The places that the cards are given don't overlap, are on the sheet, and are below the captions.
-- The code that paints patches runs for a card just when it's for one coat that has an `M` and
-  isn't red, and that card then has a layer for them. The shapes in that layer are only tested.
+- Merle patches are painted on a card just when it's for one coat that has an `M` and isn't red.
+  Their shapes are only tested.
 
 The picture's proofs stop at its markup, before that's turned into a file. These are only tested:
-- How the chances are written on the lines and cards, the percentages, the order of ties, and the
-  notes and captions. That includes the total chance of a double merle, and which parent a note on
-  hidden merle is given to.
+- That each line and card shows its own row's chance, as a fraction and a percentage, and that each
+  card shows its name.
+- The order of ties, and the notes and captions. That includes the total chance of a double merle,
+  and which parent a note on hidden merle is given to.
 - The words for the rest, with their counts, and that their card has no portrait.
-- The names and the colors, on all 168 possible coats, and that no other card has a warning.
+- The names and the colors, on all 168 possible coats, and that a card with no double merle has no
+  warning.
 - That each dark marking is clearly darker than what it's painted on, and that a merle's stripes and
   tips are a faded shade of its own pigment.
 - That the saved file holds the picture, that each shape it refers to exists, and that the sheet and
