@@ -41,3 +41,41 @@ README.md or NOTES.md names each of these, but each could hurt a user.
 4. **"Red" is always recessive red, and only NOTES.md says so.** Some breeds call liver "red". Two
    such dogs typed as `"looks red"` get only red puppies, with a 1/4 chance of a double merle. Typed
    as `"looks liver"`, they get 69.7% liver and no merle.
+
+## 2027-01-07, a second look after `--top`
+One more small bug, in the picture's name. No wrong chance, lost warning or crash was found. The code
+hasn't changed since the review above, so its bug and its four questions still stand.
+
+### What was tried
+- 400 families built from known genotypes, and then given by their looks, some tests and up to 19 of
+  their own puppies. None was refused, and each true coat was listed. The chances didn't change when
+  the parents were swapped, or the puppies were shuffled or split over several `--had`. Any two next
+  puppies were as likely in either order, and a second run saved the same picture.
+- 12,000 random command lines of options, values and stray dashes, reading each different result.
+- Text as it might be pasted: curly quotes, no-break spaces, a byte order mark, terminal escapes, a
+  second semicolon and missing quotes. Each was refused.
+- Saving under odd and 255-byte names, to a named pipe, over a private file and a hard link, past a
+  limit on file size, in a deleted folder, and with standard error closed or full.
+- 150 runs that were sent Ctrl-C, TERM or KILL near their end. The picture was always the whole old
+  one or the whole new one. Some left a hidden file behind, and those didn't pile up.
+- All 168 cards, looked at beside their names. A `--top 3` picture prints on one page in Chromium.
+
+### Bugs
+1. **`-o=rex.svg` saves the picture as `=rex.svg`.** This is minor, since the message gives the name
+   that was used, but `--out=rex.svg` works, so it's an easy thing to type.
+   - Input: `coats "looks black" "looks black" -o rex.svg`, and then
+     `coats "looks blue merle" "looks blue merle" -o=rex.svg`.
+   - Right answer: a refusal with exit code 2 and nothing saved, as `-orex.svg` gets, since NOTES.md
+     says that `-o` needs a space before its file. Saving as rex.svg would be fair too.
+   - What it did: exit code 0, a new file named `=rex.svg`, and `Saved the picture as "=rex.svg"`.
+     rex.svg still shows the first litter, with no health warning. With `-o=pics/rex.svg`, nothing is
+     saved, and it says "no such file or folder" though pics exists.
+
+### For the owner to decide
+1. **Faint merle in the earlier puppies can all but clear a red parent.** This adds to question 1
+   above, which is about a parent's look. `"looks red" "EE BB DD kyky AyAy mm"` gives the mother a 3/4
+   chance of hiding merle, and `--had` with six "sable" puppies brings that down to 1/33. If just one
+   of them is really a sable merle, the right chance is 1/1. Sable is the coat on which merle is most
+   easily missed, and a breeder could take 1/33 as a reason to pair her with a merle. README.md warns
+   that a look is taken at its word, but not that a puppy's look lowers this number, and the output
+   gives no caution.
