@@ -687,3 +687,53 @@ test "--tpo suggests --top, and the help gives its range" with scenarios {
     expect run_command("--help").stdout.contains("N is from 1 to 999")
   })
 }
+
+const missed_merle =
+  "Merle is easily missed on a sable. These chances hold only if none was missed."
+
+test "a sable parent brings a caution to the list and the picture" with scenarios {
+  with_tool(() => {
+    result = run_command("'looks sable' 'looks blue merle' --top 2")
+    expect result.exit_code == 0
+    expect result.stdout == """
+      2552/11907  21.4%  black
+      2552/11907  21.4%  blue merle
+      6803/11907  57.1%  110 other coats
+
+      {missed_merle}
+      {untested}
+
+      """
+    expect read_file("litter.svg") is some(picture) and picture.count(">{missed_merle}<") == 1
+  })
+}
+
+test "sable puppies bring the caution, though the only merles are among the rest" with scenarios {
+  with_tool(() => {
+    had = "'sable, sable, sable, sable, sable, sable'"
+    expect run_command("'looks red' 'E/E|e BB DD kyky AyAy mm' --had {had} --top 1").stdout == """
+      129/136  94.9%  sable
+        7/136   5.1%  7 other coats
+
+      The mother's chance of hiding merle is 1/33.
+      {missed_merle}
+      The alternatives of each either-or are counted as equally likely.
+      {untested}
+
+      """
+  })
+}
+
+test "sables bring no caution if both parents are tested clear of merle" with scenarios {
+  with_tool(() => {
+    parents = "'looks liver sable; E/E D/D m/m' 'EE bb DD kyky atat mm'"
+    expect run_command("{parents} --had 'liver sable'").stdout == """
+      5/8  62.5%  liver sable
+      1/4  25.0%  liver with tan points
+      1/8  12.5%  liver wolf sable
+
+      {untested}
+
+      """
+  })
+}
