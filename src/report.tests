@@ -1,4 +1,5 @@
 import ./coat { all_coats }
+import ./family { Dog }
 import ./looks
 
 test "a line has the health warning just when it's for a double merle" {
@@ -55,5 +56,48 @@ test "the guide to names has every word of every name" {
   words = name_guide.split_in(ascii_set(" \n[],.\""))
   for coat in all_coats() {
     expect looks.of(coat).name().words().all(word => words.has(word))
+  }
+}
+
+fn cautions(outcomes: [Outcome], family: Family) -> Int {
+  notes(outcomes, family).count(note => note.starts_with("Merle is easily missed on a sable."))
+}
+
+fn names_a_plain_sable(name: Str) -> Bool { name.contains("sable") and not name.contains("merle") }
+
+fn coat_named(name: Str) -> coat.Coat {
+  all_coats().first_where(it => it.name() == name) else panic("no coat has that name")
+}
+
+fn outcomes_of(coats: [coat.Coat]) -> List<Outcome> {
+  coats.map(coat => Outcome { coat, chance: chance.of(1, u64(coats.size)) })
+}
+
+test "a parent brings one caution just if it's a plain sable whose tests leave room for M" {
+  tests = each("", "BB", "mm", "Mm", "M|m/m", "m/m|M", "M|m/M|m")
+  other = description.parent("EE BB DD kyky AyAy mm")
+  outcomes = outcomes_of([coat_named("black")])
+  for look in all_coats().map(looks.of) {
+    dog = Dog { look, tests: if tests == "" { [] } else { notation.parse_tests(tests) } }
+    expected = if names_a_plain_sable(look.name()) and tests != "mm" { 1 } else { 0 }
+    for (mother, father) in [(dog, other), (other, dog), (dog, dog)] {
+      expect cautions(outcomes, Family { mother, father, puppies: [] }) == expected
+    }
+  }
+}
+
+test "puppies bring one caution just if one is a plain sable, and some coat carries merle" {
+  black = coat_named("black")
+  next = coat_named(each("red", "blue merle", "red (hidden merle)", "red (hidden double merle)"))
+  dog = description.parent("looks black")
+  for look in all_coats().map(looks.of) {
+    expected = if names_a_plain_sable(look.name()) and next.name().contains("merle") {
+      1
+    } else {
+      0
+    }
+
+    family = Family { mother: dog, father: dog, puppies: [looks.of(black), look, look] }
+    expect cautions(outcomes_of([black, next]), family) == expected
   }
 }
