@@ -45,9 +45,9 @@
 - A percentage is rounded to a tenth, and one below that is shown as "<0.1%". One above 99.9% that
   isn't certain is shown as ">99.9%". The list's fractions are whole, however long.
 - The notes come in this order, each only where it applies: double merles, the mother's chance of
-  hiding merle, the father's, either-ors, and untested alleles. The chance of hiding merle is only
-  for a parent that's given as looking red. It's the chance of having an `M`, given all that was
-  typed, and is left out at zero.
+  hiding merle, the father's, merle that's missed on a sable, either-ors, and untested alleles. The
+  chance of hiding merle is only for a parent that's given as looking red. It's the chance of having
+  an `M`, given all that was typed, and is left out at zero.
 - A parent is read as a look if its first letters and digits are just `looks`, in any capitals. In a
   look or a puppy's name, tabs and line breaks count as spaces.
 - Loci may be separated by commas as well as spaces. An either-or may have more than two

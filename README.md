@@ -48,7 +48,14 @@ Hidden merle can't be seen, so no name has a "(hidden …)" part, and a red fits
 two `M`. An unknown name is rejected with its position, and a guide to how names are made.
 
 **A look is taken at its word, though faint merle is easily missed.** A dog that's given as "sable"
-is counted as having no merle, so no risk of double merles is shown for it.
+is counted as having no merle, so no risk of double merles is shown for it. A plain sable is any name
+with "sable" and without "merle". The list and the picture have the note
+
+    Merle is easily missed on a sable. These chances hold only if none was missed.
+
+if a parent looks plain sable and its typed alleles don't rule out `M`, or if an earlier puppy is a
+plain sable and some possible coat carries merle, hidden or not, whatever `--top` shows. **Merle can
+be missed on other coats too, and they get no note.**
 
 `--had` gives up to 20 puppies of these same two parents, by those names, with commas between. It may
 be repeated, and works with plain genotypes too. **Give whole litters, since picking unusual puppies

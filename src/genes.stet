@@ -40,6 +40,8 @@ pub data Gene { first: Choice, second: Choice }
 
 pub fn Gene.locus(self) -> Locus { @first[0].locus }
 
+pub fn Gene.may_have(self, allele: Allele) -> Bool { @first.has(allele) or @second.has(allele) }
+
 pub fn Gene.has_one_locus(self) -> Bool {
   @first.all(allele => allele.locus == @locus()) and @second.all(allele => allele.locus == @locus())
 }

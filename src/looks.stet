@@ -17,6 +17,13 @@ pub fn Look.name(self) -> Text {
   Coat { pigment: @pigment, pattern: @pattern, merle: @merle else :absent }.name()
 }
 
+// Whether its name has "sable" and not "merle". A sable with stripes is just called a brindle.
+pub fn Look.is_plain_sable(self) -> Bool {
+  :agouti(markings) = @pattern else return false
+  @merle == :absent
+    and (markings.agouti is :wolf_sable or (markings.agouti is :sable and not markings.has_brindle))
+}
+
 // Capitals and extra spaces don't matter.
 pub fn named(typed: Str) -> Look? {
   // A red's name never says whether it has merle, and every other name does.

@@ -3,7 +3,7 @@ import printf
 import ./chance
 import ./coat
 import ./description
-import ./family { Family }
+import ./family { Dog, Family }
 import ./genes { Locus }
 import ./litter { Outcome }
 import ./notation { Mistake }
@@ -57,6 +57,10 @@ pub fn notes(outcomes: [Outcome], family: Family) -> List<Text> {
     remarks.push("The father's chance of hiding merle is {chance.fraction_text(hidden)}.")
   }
 
+  if may_have_missed_merle(outcomes, family) {
+    remarks.push("Merle is easily missed on a sable. These chances hold only if none was missed.")
+  }
+
   if (mother.tests + father.tests).any(gene => gene.first.size > 1 or gene.second.size > 1) {
     remarks.push("The alternatives of each either-or are counted as equally likely.")
   }
@@ -66,6 +70,18 @@ pub fn notes(outcomes: [Outcome], family: Family) -> List<Text> {
   }
 
   remarks
+}
+
+// Whether a parent or an earlier puppy that was given as a plain sable could be a faint merle.
+fn may_have_missed_merle(outcomes: [Outcome], family: Family) -> Bool {
+  may_be_faint_merle(family.mother)
+    or may_be_faint_merle(family.father)
+    or (family.puppies.any(it => it.is_plain_sable())
+      and outcomes.any(it => it.coat.merle is not :absent))
+}
+
+fn may_be_faint_merle(dog: Dog) -> Bool {
+  dog.look is some(look) and look.is_plain_sable() and dog.gene(:merle).may_have(:merle)
 }
 
 // What was typed, for the top of the picture.

@@ -1,5 +1,4 @@
 import ./coat { all_coats }
-import ./family { Dog }
 import ./looks
 
 test "a line has the health warning just when it's for a double merle" {
