@@ -737,3 +737,17 @@ test "sables bring no caution if both parents are tested clear of merle" with sc
       """
   })
 }
+
+test "a sable with an M is refused, and told to put merle in its look" with scenarios {
+  with_tool(() => {
+    stderr = """
+      coats: mother's genotype, position 12: these tests can't fit a dog of that look
+        looks sable; M/m
+                   ^
+      A dog with an M needs "merle" in its look, however faint the merle is.
+
+      """
+    expect run_command("'looks sable; M/m' 'looks blue merle'")
+      == CommandResult { exit_code: 2, stderr }
+  })
+}
