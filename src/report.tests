@@ -100,3 +100,30 @@ test "puppies bring one caution just if one is a plain sable, and some coat carr
     expect cautions(outcomes_of([black, next]), family) == expected
   }
 }
+
+test "merle is asked for just when the tests need an M that the look leaves out" {
+  (tests, needs_merle) = each(
+    ("Mm", true),
+    ("m/M", true),
+    ("MM", true),
+    ("M|m/M", true),
+    ("bb M/m|M", true),
+    ("bb M|m/m", false),
+    ("bb M|m/M|m", false),
+    ("bb mm", false),
+    ("bb", false),
+  )
+  for name in Set.of(all_coats().map(coat => looks.of(coat).name())) {
+    typed = "looks {name}; {tests}"
+    is_asked_for = needs_merle and not name.words().any(word => word is "red" | "merle")
+    _ = description.parent(typed) catch mistake {
+      text = rejection("mother", typed, mistake)
+      expect mistake.position == "looks {name};".size
+      expect text.lines()[0].ends_with(": these tests can't fit a dog of that look")
+      expect text.contains("needs \"merle\" in its look, however faint") == is_asked_for
+      continue
+    }
+
+    expect not is_asked_for
+  }
+}
