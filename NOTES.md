@@ -59,6 +59,8 @@
   So that's 7 for "looks chocolate", and 6, just past the end, for "looks". An empty `--had` has a
   missing name, and so does a comma with none before or after it.
 - Tests that can't fit the look are reported at the semicolon, if they have no mistake of their own.
+  If they require an `M`, and the look is neither red nor merle, a line under the caret adds that the
+  look needs "merle", however faint that is. An `M` that's only in an either-or isn't required.
 - The first mistake in each parent, and the first among the puppies, is reported, with exit code 2,
   and nothing is listed or saved. A 21st puppy is such a mistake. If there's none, but no pair that
   fits could have had all the puppies, the first that can't go with those before it is refused in

@@ -58,7 +58,9 @@ fn parent_by_looks(text: Str, start: Size) -> Dog {
 
   dog = Dog { look, tests }
   if not litter.can_exist(dog) {
-    fail Mistake { position: semicolon, problem: :tests_dont_fit }
+    lacks_merle = look.merle == :absent and dog.gene(:merle).must_have(:merle)
+    problem: Problem = if lacks_merle { :merle_not_in_look } else { :tests_dont_fit }
+    fail Mistake { position: semicolon, problem }
   }
 
   dog

@@ -42,6 +42,8 @@ pub fn Gene.locus(self) -> Locus { @first[0].locus }
 
 pub fn Gene.may_have(self, allele: Allele) -> Bool { @first.has(allele) or @second.has(allele) }
 
+pub fn Gene.must_have(self, allele: Allele) -> Bool { @first == [allele] or @second == [allele] }
+
 pub fn Gene.has_one_locus(self) -> Bool {
   @first.all(allele => allele.locus == @locus()) and @second.all(allele => allele.locus == @locus())
 }

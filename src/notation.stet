@@ -18,6 +18,7 @@ pub type Problem =
   | missing_name
   | unknown_name(Text)
   | tests_dont_fit
+  | merle_not_in_look
   | too_many_puppies
   | impossible_puppy(number: Int, name: Text)
 
@@ -336,7 +337,7 @@ pub fn Problem.message(self) -> Text {
     :missing_locus(locus) => "{describe(locus)} is missing"
     :missing_name => "expected a coat's name"
     :unknown_name(name) => "unknown coat name \"{name}\""
-    :tests_dont_fit => "these tests can't fit a dog of that look"
+    :tests_dont_fit | :merle_not_in_look => "these tests can't fit a dog of that look"
     :too_many_puppies => "more than {family.max_puppies} puppies in all"
     :impossible_puppy(1, name) => "these parents can't have had puppy 1, \"{name}\""
     :impossible_puppy(number, name) =>

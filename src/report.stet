@@ -107,6 +107,10 @@ pub fn rejection(subject: Str, typed: Str, mistake: Mistake) -> Text {
 
   if mistake.problem is :unknown_allele(_) | :expected_allele { text.add("\n{allele_guide()}") }
   if mistake.problem.is_in_name() { text.add("\n{name_guide}") }
+  if mistake.problem is :merle_not_in_look {
+    text.add("\nA dog with an M needs \"merle\" in its look, however faint the merle is.")
+  }
+
   text
 }
 
