@@ -1,5 +1,7 @@
 // These tests run the real main on a simulated machine.
+import file_details
 import shlex
+import system
 import server/scenarios { CommandResult, main_host, read_file, run_command, write_file }
 
 fn with_tool(scene: fn()) { scenarios.run(main, autostart: false, scene) }
@@ -749,5 +751,27 @@ test "a sable with an M is refused, and told to put merle in its look" with scen
       """
     expect run_command("'looks sable; M/m' 'looks blue merle'")
       == CommandResult { exit_code: 2, stderr }
+  })
+}
+
+fn make_link(at: Str, target: Str) {
+  main_host().edit_disk(disk => {
+    with Fs, Disk, FileInfo, FileControl = edit disk {
+      file_details.make_symlink(system.any_path(target), system.any_path(at))
+    }
+  })
+}
+
+test "a link doesn't let the picture replace my notes" with scenarios {
+  with_tool(() => {
+    write_file("notes.txt", "my notes\n")
+    make_link("l.svg", "notes.txt")
+    result = run_command("{black} {black} -o l.svg")
+    expect read_file("notes.txt") == "my notes\n"
+    expect result == CommandResult {
+      exit_code: 1,
+      stdout: "1/1  100.0%  black\n",
+      stderr: "coats: the picture wasn't saved: l.svg is a link to notes.txt, which doesn't end in .svg\n",
+    }
   })
 }
