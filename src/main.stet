@@ -1,4 +1,5 @@
 import cli
+import file_details
 import io
 import system
 import ./description
@@ -131,8 +132,12 @@ fn main() -> u8 {
     any cli.read<Options>(_, _, _, _, _) returned options { are_valid(options) }
   }
 
-  // The picture is only ever saved under a name that ends in .svg.
-  claim before io.save_or_print(out, _) { out is some(name) and is_svg_name(name.bytes) }
+  // The picture is only ever saved under a name that ends in .svg, once any links are followed.
+  claim before io.save_or_print(out, _) {
+    out is some(name)
+      and is_svg_name(name.bytes)
+      and any file_details.resolve_link(_) returned target { target.bytes == name.bytes }
+  }
 
   // A command that's refused lists nothing, and changes no file.
   claim if result == 2 { print_list never called and io.save_or_print never called }

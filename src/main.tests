@@ -775,3 +775,36 @@ test "a link doesn't let the picture replace my notes" with scenarios {
     }
   })
 }
+
+test "through any links, the picture is saved just if they end at an .svg name" with scenarios {
+  with_tool(() => {
+    (first, option) = each(("litter.svg", ""), ("l.svg", "-o l.svg"))
+    between: List<Text> = each([], ["b.svg"], ["b.txt"], ["b.txt", "c.svg"])
+    (end, is_svg) = each(
+      ("notes.txt", false),
+      ("svg", false),
+      ("rex.svg.bak", false),
+      ("old.svg/notes", false),
+      ("rex.svg", true),
+      ("pics/Rex.SVG", true),
+    )
+    for name in ["old.svg/other", "pics/other"] { write_file(name, "another file\n") }
+    if each(true, false) { write_file(end, "earlier\n") }
+
+    names = ["{first}"] + between + ["{end}"]
+    for at in 1..names.size { make_link(names[at - 1], names[at]) }
+    var expected = all_files()
+    result = run_command("{black} {black} {option}")
+    expect result.stdout == "1/1  100.0%  black\n"
+    if is_svg {
+      expect result.exit_code == 0 and result.stderr == "Saved the picture as {first}\n"
+      expect read_file(end) is some(picture) and picture.starts_with("<svg")
+      expected[end] = main_host().read_file_bytes(end) else panic("it wasn't saved")
+    } else {
+      expect result.exit_code == 1
+      expect result.stderr.ends_with("{first} is a link to {end}, which doesn't end in .svg\n")
+    }
+
+    expect all_files() == expected
+  })
+}
