@@ -19,8 +19,8 @@
 6. A genotype that I mistype is rejected with the position of my mistake, and is never guessed at.
 7. A coat's card shows the colors and markings that its name speaks of, and nothing covers any card's
    name or its warning.
-8. The picture is only ever saved under a name that ends in `.svg`, and a refused command changes no
-   file.
+8. The picture is only ever saved under a name that ends in `.svg`, even through a link, and a refused
+   command changes no file.
 9. Every pair of dogs that fits all that I typed counts, by its exact weight, and no other pair does.
    A coat is listed just when such a pair can have it.
 10. A red dog is never taken to be free of merle because of its looks or its puppies. Only its typed
@@ -35,8 +35,8 @@
   its own, named "hidden merle", and a hidden double merle keeps its warning.
 - There are sixteen alleles, which README.md lists. Any other, such as grizzle, cocoa or a length of
   merle, is rejected as unknown.
-- A run replaces the SVG of that name without asking. If the name is a link, the file that it leads
-  to is replaced, whatever that file is called.
+- Of a chain of links, only the name that was given and the one at the end need to end in `.svg`. A
+  link that can't be followed, such as a loop or one to standard output, saves nothing.
 - Puppies with the same coat and the same number of merle alleles are one outcome, whatever else
   they carry. Outcomes are listed likeliest first, and ties by name.
 - "Blue merle" is a black dog with merle, as breeders use it, so a dilute one is a "slate merle".

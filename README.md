@@ -21,7 +21,9 @@ prints
 and saves litter.svg, which a browser can show. `--out FILE` gives the picture another name.
 
 The picture is an SVG, so its name must end in `.svg`, in any mix of capitals. Any other is refused.
-A run replaces the SVG of that name without asking, even through a link.
+A run replaces the SVG of that name without asking, even through a link. But if the name leads,
+through one link or several, to one that doesn't end in `.svg`, the picture can't be saved. The list
+is still printed, no file is made or changed, and the exit code is 1.
 
 ## Typing a genotype
 Give all six loci, in any order, inside one pair of quotes. Capitals matter.
@@ -96,7 +98,8 @@ The proofs cover any run that finishes. They don't rule out a crash.
 Proved:
 - An accepted genotype is read as just the alleles that were typed, with each locus given once.
 - A valid genotype is never rejected, or taken for a look. Given two, and no `--had`, on a command
-  line that's accepted, the command succeeds unless printing or saving fails.
+  line that's accepted, the command succeeds unless printing or saving fails, or the picture's name
+  can't be followed to one that ends in `.svg`.
 - Unless the text starts with the word `looks`, a rejection has the position of the first mistake,
   and the kind of mistake that's there. A bad pair with no slash, such as `Bx`, counts as one unknown
   allele.
@@ -121,14 +124,16 @@ as a genotype, but it's only tested that they, and all the puppies, are then kep
 
 ### The command line
 Proved:
-- The picture is only ever saved under a name that ends in `.svg`, and nothing else is saved. But if
-  that name is a link, the file that it leads to is replaced, even if it isn't an SVG.
+- The picture is only ever saved under a name that ends in `.svg`, once any links have been followed,
+  and nothing else is saved. This doesn't cover a link that another program makes at that name in
+  the moment before the save.
 - A command that's refused, with exit code 2, lists nothing and changes no file.
 - The search for mistyped options never refuses a valid genotype, `--out`, `-o`, `--had`, `--top`
   or `--help`.
 
 These are only tested:
 - That the picture gets the name that you gave, and that a wrong name is refused with its message.
+- Following links, and the message and exit code when they lead elsewhere.
 - That a mistyped option is named, with the one that's close, and is told from a mistyped genotype
   that starts with two dashes.
 - Reading the N of `--top`: its digits, its range, its refusal, and that the last is used.

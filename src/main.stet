@@ -126,6 +126,14 @@ fn print_list(rows: [Row], notes: [Text]) {
   io.with_stdout(add => add(list))
 }
 
+const unsaved: LogLine = "coats: the picture wasn't saved"
+
+// It only chooses a message, so a name that can't be looked at doesn't count.
+fn is_link(path: Path) -> Bool {
+  details = file_details.metadata(path, follow: false) catch _ { return false }
+  details?.kind == :link
+}
+
 fn main() -> u8 {
   // Nothing is saved unless both parents and all the puppies were accepted.
   claim before io.save_or_print(_, _) {
@@ -142,7 +150,7 @@ fn main() -> u8 {
   // A command that's refused lists nothing, and changes no file.
   claim if result == 2 { print_list never called and io.save_or_print never called }
 
-  claim never uses files except [io.save_or_print]
+  claim never uses files except [file_details.resolve_link, file_details.metadata, io.save_or_print]
   claim never uses Stdout except [print_list, io.save_or_print, cli.read, cli.report]
 
   // What's printed and drawn is the next litter of the family that was typed, and some pair of dogs
@@ -161,11 +169,14 @@ fn main() -> u8 {
   // The command line is always read, unless it has a mistyped option.
   claim cli.read<Options> called or typos.complaint returned some(_)
 
-  // A valid family is never turned away: it succeeds unless printing or saving fails.
+  // A valid family is never turned away: it succeeds unless printing or saving fails, or the
+  // picture's name can't be followed to one that ends in .svg.
   claim not (any cli.read<Options>(_, _, _, _, _) returned options { are_valid(options) })
     or result == 0
     or print_list failed _
     or io.save_or_print failed _
+    or file_details.resolve_link failed _
+    or any file_details.resolve_link(_) returned target { not is_svg_name(target.bytes) }
 
   if typos.complaint(Env.args().map(it => "{it}")) is some(message) {
     return refuse(cli.invalid("coats", system.unquoted_line(message)))
@@ -179,10 +190,17 @@ fn main() -> u8 {
   print_list(rows, notes) catch e { return io.report(1, "coats: the list is incomplete: {e}") }
 
   path: Path = if options.out.last() is some(file) { file.path() } else { "litter.svg" }
-  picture = sheet.svg(rows, report.captions(family) + notes)
-  io.save_or_print(path, add => add(picture)) catch e {
-    return io.report(1, "coats: the picture wasn't saved: {e}")
+  target = file_details.resolve_link(path) catch e {
+    if not is_link(path) { return io.report(1, "{unsaved}: {e}") }
+    return io.report(1, "{unsaved}: {path} is a link that can't be followed to an .svg file")
   }
+
+  if not has_svg_ending(target.encoded()) {
+    return io.report(1, "{unsaved}: {path} is a link to {target}, which doesn't end in .svg")
+  }
+
+  picture = sheet.svg(rows, report.captions(family) + notes)
+  io.save_or_print(target, add => add(picture)) catch e { return io.report(1, "{unsaved}: {e}") }
 
   io.report(0, "Saved the picture as {path}")
 }

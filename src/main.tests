@@ -808,3 +808,14 @@ test "through any links, the picture is saved just if they end at an .svg name" 
     expect all_files() == expected
   })
 }
+
+test "a link that can't be followed saves nothing" with scenarios {
+  with_tool(() => {
+    make_link("l.svg", each("l.svg", "nowhere/notes.txt"))
+    before = all_files()
+    result = run_command("{black} {black} -o l.svg")
+    expect result.exit_code == 1 and result.stdout == "1/1  100.0%  black\n"
+    expect result.stderr.ends_with("l.svg is a link that can't be followed to an .svg file\n")
+    expect all_files() == before
+  })
+}

@@ -37,6 +37,28 @@ ln -s litter.svg link.svg
 test -L link.svg
 test "$(grep -c "class='outcome'" litter.svg)" = 1
 
+# But links to any other name save nothing, whether they lead to a file, no file or a stream.
+mkdir links
+(
+    cd links
+    mkdir pics
+    echo 'my notes' > notes.txt
+    ln -s ../notes.txt pics/up.svg
+    ln -s pics/up.svg litter.svg
+    ln -s missing.txt missing.svg
+    ln -s /dev/stdout stream.svg
+    before=$(ls -R)
+    for out in '' --out=pics/up.svg "--out=$PWD/litter.svg" --out=missing.svg --out=stream.svg; do
+        code=0
+        "$PROGRAM" "$black" "$black" ${out:+"$out"} > ../list 2> ../error || code=$?
+        test "$code" = 1
+        test "$(cat ../list)" = '1/1  100.0%  black'
+        grep -q "the picture wasn't saved: .* is a link .*\.svg" ../error
+        test "$(cat notes.txt)" = 'my notes'
+        test "$(ls -R)" = "$before"
+    done
+)
+
 # The most work that a command can ask for: twenty puppies, of parents that may be anything.
 had='black, red, liver merle, sable, brindle, lilac with tan points, blue sable'
 had="$had, $had, black, blue, double blue merle, black, black, black"
