@@ -819,3 +819,33 @@ test "a link that can't be followed saves nothing" with scenarios {
     expect all_files() == before
   })
 }
+
+test "the rest's line and card give the double merles' own chance" with scenarios {
+  with_tool(() => {
+    expect run_command("'looks blue merle' 'looks blue merle' --top 1").stdout == """
+      410/1323  31.0%  blue merle
+      913/1323  69.0%  167 other coats, including 56 double merles (25.0% of all puppies)  [Health warning: may be deaf or blind]
+
+      Each puppy's chance of being a double merle is 1/4.
+      {untested}
+
+      """
+    picture = read_file("litter.svg") else panic("it wasn't saved")
+    expect picture.contains(">56 double merles (25.0% of<") and picture.contains(">all puppies)<")
+  })
+}
+
+test "a double merle with a line of its own isn't in the rest's percentage" with scenarios {
+  with_tool(() => {
+    dog = "'EE Bb DD kyky atat Mm'"
+    expect run_command("{dog} {dog} --top 2").stdout == """
+       3/8  37.5%  blue merle with tan points
+      3/16  18.8%  black with tan points
+      3/16  18.8%  double blue merle with tan points  [Health warning: may be deaf or blind]
+       1/4  25.0%  3 other coats, including 1 double merle (6.3% of all puppies)  [Health warning: may be deaf or blind]
+
+      Each puppy's chance of being a double merle is 1/4.
+
+      """
+  })
+}
