@@ -1,5 +1,6 @@
 import ./coat { all_coats }
 import ./looks
+import ./shortlist
 
 test "a line has the health warning just when it's for a double merle" {
   coats = all_coats()
@@ -125,5 +126,28 @@ test "merle is asked for just when the tests need an M that the look leaves out"
     }
 
     expect not is_asked_for
+  }
+}
+
+test "the last percentage before any warning is the chance of just that line's double merles" (
+  draws: [(u8, u8); 9],
+) {
+  picked = Map.of(draws, ((at, share)) => (Int(at) % 168, Int(share) * Int(share) + 1))
+  shares = picked.map((at, share) => (all_coats()[at], share)).sorted_by(it => -it.1)
+  whole = u64(shares.sum(it => it.1))
+  outcomes = shares.map(((coat, share)) => Outcome { coat, chance: chance.of(u64(share), whole) })
+  for top in 1..=9 {
+    printed = listing(shortlist.rows(outcomes, top), [])
+    for at, line in printed.lines() {
+      own = if line.contains("other coats") { shares[at..] } else { shares[at..=at] }
+      risk = own.filter(it => it.0.merle is :double).sum(it => it.1)
+      percentages = line.split_in(ascii_set(" (")).filter(word => word.ends_with("%"))
+      expect line.contains("Health warning") == (risk > 0)
+      if risk > 0 {
+        expect percentages[percentages.size - 1] == chance.percent_text(chance.of(u64(risk), whole))
+      } else {
+        expect percentages.size == 1
+      }
+    }
   }
 }
