@@ -1,11 +1,7 @@
 # Notes
 
 ## Open questions about the spec
-1. How should `--top` warn of double merles that fall among the rest? The ticket gives that line
-   just a chance and a count, but rule 5 wants a warning for every double merle. For now that line
-   and its card say how many they include, and have the warning, as in "7 other coats, including 2
-   double merles  [Health warning: may be deaf or blind]". Each could have its own line instead, but
-   that could add over 50 lines to a short list.
+None.
 
 ## Rules that must always hold
 1. The chances are exact fractions, and they add up to one.
@@ -15,7 +11,8 @@
    change its nose and shade.
 4. Merle patches appear only on a puppy that carries merle.
 5. Every double merle has a health warning, in the list and in the picture. If it's counted among
-   the rest, their line and their card have the warning.
+   the rest, their line and their card have the warning, with the chance of just the double merles
+   among them.
 6. A genotype that I mistype is rejected with the position of my mistake, and is never guessed at.
 7. A coat's card shows the colors and markings that its name speaks of, and nothing covers any card's
    name or its warning.

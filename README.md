@@ -84,9 +84,10 @@ has the total chance and the count of the rest. If that would be one coat or non
 notes are about the whole litter, as without `--top`. The picture has a card for each line, and the
 one for the rest has no portrait.
 
-If the rest include double merles, their line and their card say how many, and have the warning:
+If the rest include double merles, their line and their card say how many, give the total chance of
+just those, and have the warning:
 
-    5/8  62.5%  5 other coats, including 2 double merles  [Health warning: may be deaf or blind]
+    5/8  62.5%  5 other coats, including 2 double merles (25.0% of all puppies)  [Health warning: may be deaf or blind]
 
 N is a whole number from 1 to 999, in digits. If `--top` is repeated, each N must be good, and the
 last is used.
@@ -184,7 +185,8 @@ The picture's proofs stop at its markup, before that's turned into a file. These
   card shows its name.
 - The order of ties, and the notes and captions. That includes the total chance of a double merle,
   and which parent a note on hidden merle is given to.
-- The words for the rest, with their counts, and that their card has no portrait.
+- The words for the rest, with their counts and the percentage of their double merles, and that
+  their card has no portrait.
 - The names and the colors, on all 168 possible coats, and that a card with no double merle has no
   warning.
 - That each dark marking is clearly darker than what it's painted on, and that a merle's stripes and

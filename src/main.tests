@@ -649,7 +649,7 @@ test "double merles among the rest keep their warning and their note" with scena
     dog = "'EE Bb DD KBKB aa Mm'"
     expect run_command("{dog} {dog} --top 1").stdout == """
       3/8  37.5%  blue merle
-      5/8  62.5%  5 other coats, including 2 double merles  [Health warning: may be deaf or blind]
+      5/8  62.5%  5 other coats, including 2 double merles (25.0% of all puppies)  [Health warning: may be deaf or blind]
 
       Each puppy's chance of being a double merle is 1/4.
 

@@ -19,10 +19,17 @@ test "the line for the rest has the warning just when it counts a double merle" 
   )
   (coats, words) = each(
     (copy others, "112 other coats"),
-    (others + doubles[..1], "113 other coats, including 1 double merle  [{coat.warning}]"),
-    (doubles[..2] + others[..1], "3 other coats, including 2 double merles  [{coat.warning}]"),
+    (
+      others + doubles[..1],
+      "113 other coats, including 1 double merle (0.2% of all puppies)  [{coat.warning}]",
+    ),
+    (
+      doubles[..2] + others[..1],
+      "3 other coats, including 2 double merles (16.7% of all puppies)  [{coat.warning}]",
+    ),
   )
-  expect listing([Row { chance: chance.of(2, 8), subject: :rest(coats) }], [])
+  rest = coats.map(coat => Outcome { coat, chance: chance.of(1, u64(4 * coats.size)) })
+  expect listing([Row { chance: chance.of(2, 8), subject: :rest(rest) }], [])
     == "1/4  25.0%  {words}\n"
 }
 

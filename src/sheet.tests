@@ -1,4 +1,5 @@
 import ./coat { all_coats }
+import ./litter { Outcome }
 
 // Returns the source of each coat's card.
 fn cards(coats: [coat.Coat]) -> List<Text> {
@@ -125,7 +126,8 @@ test "a long caption goes on to more lines, which are above the cards" {
 
 // Returns the source of the card for these coats, when they're the rest.
 fn rest_card(coats: List<Coat>) -> Text {
-  card(Row { chance: chance.of(1, 4), subject: :rest(coats) }).xml()
+  rest = coats.map(coat => Outcome { coat, chance: chance.of(1, u64(4 * coats.size)) })
+  card(Row { chance: chance.of(1, 4), subject: :rest(rest) }).xml()
 }
 
 fn words_on(source: Str) -> List<Text> {
@@ -139,6 +141,11 @@ test "the card for the rest has their chance and count, and no portrait" {
 }
 
 test "the card for the rest has the warning if they include a double merle" {
-  expect words_on(rest_card(all_coats()))
-    == ["1/4 (25.0%)", "168 other coats, including", "56 double merles", coat.warning]
+  expect words_on(rest_card(all_coats())) == [
+    "1/4 (25.0%)",
+    "168 other coats, including",
+    "56 double merles (8.3% of",
+    "all puppies)",
+    coat.warning,
+  ]
 }

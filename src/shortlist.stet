@@ -7,22 +7,26 @@ import ./mendel
 
 // A line of the list, and a card of the picture.
 pub data Row { chance: Chance, subject: Subject }
-pub type Subject = coat(Coat) | rest(List<Coat>)
+pub type Subject = coat(Coat) | rest(List<Outcome>)
 
 pub fn Row.name(self) -> Text {
   claim if @subject is :coat(coat) { result == coat.name() }
 
   match @subject {
     :coat(coat) => coat.name()
-    :rest(coats) => rest_name(coats)
+    :rest(rest) => rest_name(rest)
   }
 }
 
-// It counts any double merles, so that their warning isn't taken to be for every coat.
-fn rest_name(coats: [Coat]) -> Text {
-  doubles = coats.count(it => it.needs_warning())
-  if doubles == 0 { return "{coats.size} other coats" }
-  "{coats.size} other coats, including {doubles.with_noun("double merle", "double merles")}"
+// It gives the count and the chance of any double merles, so that their warning isn't taken to be
+// for all the rest.
+fn rest_name(rest: [Outcome]) -> Text {
+  doubles = rest.filter(it => it.coat.needs_warning())
+  if doubles.is_empty() { return "{rest.size} other coats" }
+
+  count = doubles.size.with_noun("double merle", "double merles")
+  risk = chance.percent_text(total_chance(doubles))
+  "{rest.size} other coats, including {count} ({risk} of all puppies)"
 }
 
 // A double merle doesn't lose its warning by being counted among the rest.
@@ -31,7 +35,7 @@ pub fn Row.needs_warning(self) -> Bool {
 
   match @subject {
     :coat(coat) => coat.needs_warning()
-    :rest(coats) => coats.any(it => it.needs_warning())
+    :rest(rest) => rest.any(it => it.coat.needs_warning())
   }
 }
 
@@ -39,7 +43,7 @@ pub fn Row.needs_warning(self) -> Bool {
 pub spec fn Row.coats(self) -> [Coat] {
   match @subject {
     :coat(coat) => [coat]
-    :rest(coats) => coats
+    :rest(rest) => rest.map(it => it.coat)
   }
 }
 
@@ -61,6 +65,9 @@ pub fn rows(outcomes: [Outcome], top: Top?) -> List<Row> {
 
   claim result.sum(it => it.chance.parts.value()) == outcomes.sum(it => it.chance.parts.value())
 
+  // So no coat is lost.
+  claim every at, outcome in outcomes { result[min(at, result.size - 1)].coats().has(outcome.coat) }
+
   // The rest start at the first drop in chance after the Nth coat, if that leaves two or more.
   claim if result.size < outcomes.size { can_cut(outcomes, top, result.size - 1) }
   claim every at in 0..result.size - 1 { not can_cut(outcomes, top, at) }
@@ -71,8 +78,8 @@ pub fn rows(outcomes: [Outcome], top: Top?) -> List<Row> {
 }
 
 spec fn sums_up(row: Row, rest: [Outcome]) -> Bool {
-  row.subject is :rest(coats)
-    and coats == rest.map(it => it.coat)
+  row.subject is :rest(counted)
+    and counted == rest
     and row.chance.parts.value() == rest.sum(it => it.chance.parts.value())
     and rest.size > 0
     and row.chance.whole == rest[0].chance.whole
@@ -95,13 +102,14 @@ fn shown_count(outcomes: [Outcome], top: Top?) -> Size {
   if outcomes.size - count <= 1 { outcomes.size } else { count }
 }
 
-// All the chances of a litter have the same whole.
 fn rest_row(rest: [Outcome]) -> Row {
-  parts = litter.total(rest.map(it => it.chance.parts))
-  Row {
-    chance: Chance { parts, whole: rest[0].chance.whole },
-    subject: :rest(rest.map(it => it.coat)),
-  }
+  Row { chance: total_chance(rest), subject: :rest(copy rest) }
+}
+
+// All the chances of a litter have the same whole.
+fn total_chance(outcomes: [Outcome]) -> Chance {
+  parts = litter.total(outcomes.map(it => it.chance.parts))
+  Chance { parts, whole: outcomes[0].chance.whole }
 }
 
 // Whatever N is, a litter's rows lose no coat and no chance, and count none twice.

@@ -13,7 +13,7 @@ fn summary(shares: [Int], top: Top?) -> Text {
   rows(litter_of(shares), top)
     .map(row => match row.subject {
       :coat(_) => "{row.chance.parts}"
-      :rest(coats) => "{row.chance.parts} in {coats.size}"
+      :rest(rest) => "{row.chance.parts} in {rest.size}"
     })
     .join(", ")
 }
@@ -45,7 +45,7 @@ test "a coat is among the rest just if N are likelier, and it isn't alone there"
     if rare.size > 1 {
       expected.push(Row {
         chance: chance.of(u64(rare.sum()), u64(shares.sum())),
-        subject: :rest(outcomes[count..].map(it => it.coat)),
+        subject: :rest(copy outcomes[count..]),
       })
     }
 

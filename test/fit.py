@@ -23,6 +23,8 @@ COMMANDS = [
     ["looks black; EE KBKB", "looks lilac; EE KBKB", "--had", ", ".join(["black"] * 9)],
     # The card for the rest, with about the most words that it can have.
     ["looks red", "looks blue merle", "--had", "blue merle", "--top", "1"],
+    ["looks blue merle", "looks blue merle", "--had", "blue merle", "--top", "1"],
+    ["looks red", "looks blue merle", "--had", ", ".join(["black", "sable"] * 10), "--top", "1"],
 ]
 
 SCRIPT = """
@@ -77,6 +79,8 @@ for (mother, father, _, had, *_), listed, picture in zip(COMMANDS, lists, pictur
         odds = card["labels"][0]["text"]
         assert odds in [f"{fraction} ({percent})", percent], row
         assert all(is_across(label, card["frame"]) for label in card["labels"]), row
+        middles = [(label["top"] + label["bottom"]) / 2 for label in card["labels"]]
+        assert all(label["bottom"] < below for label, below in zip(card["labels"], middles[1:])), row
         has_fraction.add("/" in odds)
 
 assert has_fraction == {True, False}

@@ -95,6 +95,10 @@ if len(rest) <= 1:
 else:
     assert rows[:-1] + rest == everything and rows[-1][2:4] == [str(len(rest)), "other"]
     assert ("warning:" in rows[-1]) == any("warning:" in row for row in rest)
+    if risk := sum(Fraction(row[0]) for row in rest if "warning:" in row):
+        tenths = int(risk * 1000 + Fraction(1, 2))
+        percent = "<0.1" if risk * 1000 < 1 else f"{tenths // 10}.{tenths % 10}"
+        assert f"({percent}% of all puppies)" in " ".join(rows[-1])
 
 cards = ElementTree.parse("litter.svg").findall("*[@class='outcome']")
 assert len(cards) == len(rows)
