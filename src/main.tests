@@ -849,3 +849,14 @@ test "a double merle with a line of its own isn't in the rest's percentage" with
       """
   })
 }
+
+test "-o=rex.svg is refused, with the advice to put a space" with scenarios {
+  with_tool(() => {
+    write_file("rex.svg", "an earlier picture\n")
+    before = all_files()
+    result = run_command("'looks blue merle' 'looks blue merle' -o=rex.svg")
+    expect result.exit_code == 2 and result.stdout == ""
+    expect result.stderr.contains("Put a space before the option's value")
+    expect all_files() == before
+  })
+}
