@@ -860,3 +860,38 @@ test "-o=rex.svg is refused, with the advice to put a space" with scenarios {
     expect all_files() == before
   })
 }
+
+test "the picture is only saved under a name that follows a space or --out=" with scenarios {
+  with_tool(() => {
+    option = each("-o", "--o", "-out", "--out", "-ho")
+    joint = each("", " ", "=", " =", "==", ":")
+    name = match option + joint {
+      "-o " | "--out " | "--out=" => "rex.svg"
+      "-o =" | "--out =" | "--out==" => "=rex.svg"
+      else => ""
+    }
+
+    before = all_files()
+    result = run_command("{black} {black} {option}{joint}rex.svg")
+    expect all_files().keys().filter(it => not before.has(it)).join(" ") == name
+    expect result.exit_code == if name == "" { 2 } else { 0 }
+  })
+}
+
+test "a value that's joined to -o by = gets the same answer as one without" with scenarios {
+  with_tool(() => {
+    value = each("rex.svg", "pics/rex.svg", "rex.png")
+    for other in ["", "{black} {black}", "--help", "-h", "--otu", "--top 0", "-o a.svg"] {
+      expect run_command("-o={value} {other}") == run_command("-o{value} {other}")
+      expect run_command("{other} -o={value}") == run_command("{other} -o{value}")
+    }
+  })
+}
+
+test "-o= isn't taken for an option after --, or as another option's value" with scenarios {
+  with_tool(() => {
+    expect run_command("-- {black} -o=rex.svg").stderr.starts_with("coats: father's genotype")
+    expect run_command("{black} {black} --had -o=rex.svg").stderr.starts_with("coats: --had")
+    expect run_command("{black} {black} --out=-o=rex.svg").exit_code == 0
+  })
+}
