@@ -68,8 +68,9 @@ None.
   to the file of `--out` or `-o`, the puppies of `--had` or the number of `--top`.
 - An option is suggested if, leaving aside capitals and dashes, it's one slip from what was typed, or
   either begins the other.
+- `-o` needs a space before its file. `-orex.svg` and `-o=rex.svg` are refused with that advice, and
+  exit code 2. `-o =rex.svg` saves as "=rex.svg".
 - Any other argument that starts with a dash is read as a genotype, unless it's one of the options.
-  So `-o` needs a space before its file.
 - A picture's name that doesn't end in `.svg` is a wrong command line, with exit code 2, and the
   ending is never added. If `--out` is repeated, each name must have it, and the last is used.
 - The number of `--top` may have leading zeros, but no sign or spaces. A missing number is refused

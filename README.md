@@ -137,6 +137,7 @@ These are only tested:
 - Following links, and the message and exit code when they lead elsewhere.
 - That a mistyped option is named, with the one that's close, and is told from a mistyped genotype
   that starts with two dashes.
+- That a file that's joined to `-o`, with or without `=`, is refused.
 - Reading the N of `--top`: its digits, its range, its refusal, and that the last is used.
 
 ### The litter

@@ -1,14 +1,18 @@
 // Finds a mistyped option. A genotype may start with a dash, so std/cli would take it for one.
+// It also finds -o=FILE, which std/cli would read as a file whose name starts with =.
+import cli
 import unicode
 
 const options: List<Text> = ["--out", "--help", "--had", "--top"]
 
-// Says what's wrong with the first argument that looks like an option, but isn't one.
+// Says what's wrong with the first argument that looks like an option, but isn't one, or else
+// with a file that's joined to -o by =.
 pub fn complaint(arguments: [Text]) -> Text? {
-  // It lets every real option through, and every argument that doesn't start with two dashes.
+  // It lets every real option through, and every argument that doesn't start with two dashes
+  // or -o=.
   claim if result is not none {
     any argument in arguments {
-      argument.starts_with("--")
+      (argument.starts_with("--") or argument.starts_with("-o="))
         and argument is not "--" | "--help" | "--out" | "--had" | "--top"
         and not argument.starts_with("--out=")
         and not argument.starts_with("--had=")
@@ -16,14 +20,18 @@ pub fn complaint(arguments: [Text]) -> Text? {
     }
   }
 
-  var is_value = false
+  var is_value = false, wants_help = false, has_joined_file = false
   for argument in arguments {
     if is_value {
       is_value = false
     } else if argument is "-o" | "--out" | "--had" | "--top" {
       is_value = true
     } else if argument == "--" {
-      return none
+      break
+    } else if argument is "-h" | "--help" {
+      wants_help = true
+    } else if argument.starts_with("-o=") and not wants_help {
+      has_joined_file = true
     } else if argument.starts_with("--help=") {
       return "--help doesn't take a value"
     } else if option_name(argument) is some(name) and not options.has(name) {
@@ -32,7 +40,9 @@ pub fn complaint(arguments: [Text]) -> Text? {
     }
   }
 
-  none
+  // These are std/cli's words for -oFILE, which it also lets pass after a request for help.
+  advice = cli.StopReason.ambiguous
+  if has_joined_file { "{advice.before}-o{advice.behind}" } else { none }
 }
 
 // An option has two dashes, a letter, and then only letters and dashes up to its end or an =.
