@@ -895,3 +895,13 @@ test "-o= isn't taken for an option after --, or as another option's value" with
     expect run_command("{black} {black} --out=-o=rex.svg").exit_code == 0
   })
 }
+
+fn needs_two_dashes(option: Str) -> CommandResult {
+  refusal("--{option} needs two dashes (or write each letter as a separate option)")
+}
+
+test "-top 3 is told that it needs two dashes" with scenarios {
+  with_tool(() => {
+    expect run_command("{two_blacks} {each("-top 3", "-top=3")}") == needs_two_dashes("top")
+  })
+}
