@@ -905,3 +905,36 @@ test "-top 3 is told that it needs two dashes" with scenarios {
     expect run_command("{two_blacks} {each("-top 3", "-top=3")}") == needs_two_dashes("top")
   })
 }
+
+test "each option in the help is told of a missing dash, wherever it stands" with scenarios {
+  with_tool(() => {
+    before = all_files()
+    help = run_command("--help").stdout
+    for option in Set.of(
+      help.words().filter_map(word => word.strip_prefix("--").map(it => "{it}"))
+    ) {
+      for value in if option == "help" { [""] } else { ["", " 3", "=3", " 0", "=x.svg"] } {
+        typed = "-{option}{value}"
+        for line in [typed, "{typed} {black} {black}", "{black} --top 3 {black} {typed}"] {
+          expect run_command(line) == needs_two_dashes(option)
+        }
+      }
+    }
+
+    expect all_files() == before
+  })
+}
+
+test "whatever else is wrong, a good N is never blamed" with scenarios {
+  with_tool(() => {
+    top = each("--top 3", "--top=3", "-top 3", "-top=3")
+    for others in words_of(
+      ["{black} ", "-had black ", "--out=x ", "-o=x.svg ", "--otu ", "3 "],
+      2,
+    ) {
+      for line in ["{others}{top}", "{top} {others}"] {
+        expect not run_command(line).stderr.contains("N must be")
+      }
+    }
+  })
+}
