@@ -68,9 +68,13 @@ None.
   to the file of `--out` or `-o`, the puppies of `--had` or the number of `--top`.
 - An option is suggested if, leaving aside capitals and dashes, it's one slip from what was typed, or
   either begins the other.
-- `-o` needs a space before its file. `-orex.svg` and `-o=rex.svg` are refused with that advice, and
-  exit code 2. `-o =rex.svg` saves as "=rex.svg".
-- Any other argument that starts with a dash is read as a genotype, unless it's one of the options.
+- `-top`, `-had` and `-out`, alone or with `=` and a value, and `-help` alone, are told that the option
+  needs two dashes, with exit code 2, whatever the value is.
+- `-o` needs a space before its file. Any other argument that starts with `-o`, such as `-orex.svg` or
+  `-o=rex.svg`, is refused with that advice, and exit code 2. `-o =rex.svg` saves as "=rex.svg".
+- Those two rules don't apply after `--`, `--help` or `-h`, or to an option's value.
+- Any other argument that starts with a dash, such as `-top3` or `-tpo`, is read as a genotype, unless
+  it's one of the options or `-h`.
 - A picture's name that doesn't end in `.svg` is a wrong command line, with exit code 2, and the
   ending is never added. If `--out` is repeated, each name must have it, and the last is used.
 - The number of `--top` may have leading zeros, but no sign or spaces. A missing number is refused

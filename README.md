@@ -137,7 +137,8 @@ These are only tested:
 - Following links, and the message and exit code when they lead elsewhere.
 - That a mistyped option is named, with the one that's close, and is told from a mistyped genotype
   that starts with two dashes.
-- That a file that's joined to `-o`, with or without `=`, is refused.
+- That a file that's joined to `-o`, with or without `=`, is refused, and that an option with one
+  dash is told that it needs two.
 - Reading the N of `--top`: its digits, its range, its refusal, and that the last is used.
 
 ### The litter
@@ -185,7 +186,7 @@ The picture's proofs stop at its markup, before that's turned into a file. These
 - That each line and card shows its own row's chance, as a fraction and a percentage, and that each
   card shows its name.
 - The order of ties, and the notes and captions. That includes the total chance of a double merle,
-  and which parent a note on hidden merle is given to.
+  which parent a note on hidden merle is given to, and when there's the note on sables.
 - The words for the rest, with their counts and the percentage of their double merles, and that
   their card has no portrait.
 - The names and the colors, on all 168 possible coats, and that a card with no double merle has no

@@ -66,7 +66,7 @@ fn has_svg_ending(name: [u8]) -> Bool {
 
 // Prints what's wrong with the command line, and returns the exit code.
 fn refuse(error: cli.Error) -> u8 {
-  if is_about_top(error, Env.args().map(it => "{it}")) {
+  if is_about_top_number(error, Env.args().map(it => "{it}")) {
     return cli.report(cli.invalid("coats", "--top: N must be a whole number from 1 to 999"))
   }
 
@@ -80,10 +80,14 @@ fn refuse(error: cli.Error) -> u8 {
   code
 }
 
-// If N is forgotten, --top takes a parent in its place, and std/cli only says that one is missing.
-fn is_about_top(error: cli.Error, arguments: [Text]) -> Bool {
-  if error.reason is not :too_few { return "{error.name}" == "--top" }
-  any at in 1..arguments.size {
+fn is_about_top_number(error: cli.Error, arguments: [Text]) -> Bool {
+  if error.reason is :invalid | :missing_value | :value_starts_with_dash {
+    return "{error.name}" == "--top"
+  }
+
+  // If N is forgotten, --top takes a parent in its place, and std/cli only says that one is
+  // missing.
+  error.reason is :too_few and any at in 1..arguments.size {
     arguments[at - 1] == "--top" and parse_top(arguments[at]) is none
   }
 }
