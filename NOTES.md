@@ -1,12 +1,11 @@
 # Notes
 
-## Open questions about the spec
-None.
-
 ## Rules that must always hold
-1. The chances are exact fractions, and they add up to one.
-2. Each chance is the one that Mendel's laws give, and no possible puppy is left off the list. A
-   coat that `--top` counts among the rest counts as listed.
+1. The chances are exact fractions, and those on the lines add up to exactly one. `--top` changes no
+   coat's chance.
+2. Each chance is the one that Mendel's laws give. Every pair of dogs that fits all that I typed
+   counts, by its exact weight, and no other pair does. A coat is listed just when such a pair can
+   have it, and is then either shown or counted among the rest, never both.
 3. A recessive red puppy is red whatever agouti and dominant black say, and brown and dilute still
    change its nose and shade.
 4. Merle patches appear only on a puppy that carries merle.
@@ -18,24 +17,18 @@ None.
    name or its warning.
 8. The picture is only ever saved under a name that ends in `.svg`, even through a link, and a refused
    command changes no file.
-9. Every pair of dogs that fits all that I typed counts, by its exact weight, and no other pair does.
-   A coat is listed just when such a pair can have it.
-10. A red dog is never taken to be free of merle because of its looks or its puppies. Only its typed
-    alleles can clear it.
-11. `--top` changes no coat's chance, and the chances on the lines add up to exactly one.
-12. Each possible coat is either shown or counted among the rest, and never both.
+9. A red dog is never taken to be free of merle because of its looks or its puppies. Only its typed
+   alleles can clear it.
 
 ## Other rules that a user would notice
 - The alternatives of an either-or are equally likely, and independent of any other's, so `B/B|b`
   passes on `b` one time in four. The list says so whenever an either-or was typed.
 - A recessive red hides merle and is painted plain, even as a double merle. It's still an outcome of
   its own, named "hidden merle", and a hidden double merle keeps its warning.
-- There are sixteen alleles, which README.md lists. Any other, such as grizzle, cocoa or a length of
-  merle, is rejected as unknown.
 - Of a chain of links, only the name that was given and the one at the end need to end in `.svg`. A
   link that can't be followed, such as a loop or one to standard output, saves nothing.
 - Puppies with the same coat and the same number of merle alleles are one outcome, whatever else
-  they carry. Outcomes are listed likeliest first, and ties by name.
+  they carry. Outcomes with the same chance are listed by name.
 - "Blue merle" is a black dog with merle, as breeders use it, so a dilute one is a "slate merle".
   "Red" always means recessive red, and never liver.
 - Brindle and a mask are only named and painted where there's tan fur for them to show on.
@@ -52,9 +45,9 @@ None.
 - A position counts characters from 1 within that parent's text, or that `--had`'s. A missing locus
   is reported just past the end, and so is a semicolon with no loci. A bad pair with no slash, such
   as `Bx`, is reported at its start.
-- An unknown or missing name is reported where it starts, past any spaces, with how names are made.
-  So that's 7 for "looks chocolate", and 6, just past the end, for "looks". An empty `--had` has a
-  missing name, and so does a comma with none before or after it.
+- An unknown or missing name is reported where it starts, past any spaces. So that's 7 for
+  "looks chocolate", and 6, just past the end, for "looks". An empty `--had` has a missing name, and
+  so does a comma with none before or after it. A missing name gets the guide to names too.
 - Tests that can't fit the look are reported at the semicolon, if they have no mistake of their own.
   If they require an `M`, and the look is neither red nor merle, a line under the caret adds that the
   look needs "merle", however faint that is. An `M` that's only in an either-or isn't required.
@@ -62,19 +55,16 @@ None.
   and nothing is listed or saved. A 21st puppy is such a mistake. If there's none, but no pair that
   fits could have had all the puppies, the first that can't go with those before it is refused in
   the same way, by its name, its number and its position.
-- An argument looks like an option if it's two dashes, a letter, and then only letters and dashes up
-  to its end or an `=`. A letter may be of any alphabet. If it isn't one of the options, the first
-  such is named as unknown, with exit code 2, even beside `--help`. That doesn't apply after `--`, or
-  to the file of `--out` or `-o`, the puppies of `--had` or the number of `--top`.
-- An option is suggested if, leaving aside capitals and dashes, it's one slip from what was typed, or
-  either begins the other.
-- `-top`, `-had` and `-out`, alone or with `=` and a value, and `-help` alone, are told that the option
-  needs two dashes, with exit code 2, whatever the value is.
-- `-o` needs a space before its file. Any other argument that starts with `-o`, such as `-orex.svg` or
-  `-o=rex.svg`, is refused with that advice, and exit code 2. `-o =rex.svg` saves as "=rex.svg".
-- Those two rules don't apply after `--`, `--help` or `-h`, or to an option's value.
-- Any other argument that starts with a dash, such as `-top3` or `-tpo`, is read as a genotype, unless
-  it's one of the options or `-h`.
+- An argument that starts with a dash is read as a genotype, as `-top3` and `-tpo` are, unless it's
+  one of the options, `-h`, or one of these mistakes, which exit with 2. Nothing is such a mistake
+  after `--`, or as an option's value, and only the first kind is after `--help` or `-h`.
+  - Two dashes, a letter of any alphabet, and then only letters and dashes up to the end or an `=`,
+    are an unknown option, and the first is named. An option is suggested if, leaving aside capitals
+    and dashes, it's one slip from what was typed, or either begins the other.
+  - `-top`, `-had` and `-out`, alone or with `=` and any value, and `-help` alone, are told that the
+    option needs two dashes.
+  - Anything else that starts with `-o`, such as `-orex.svg` or `-o=rex.svg`, is told that `-o` needs
+    a space before its file. `-o =rex.svg` saves as "=rex.svg".
 - A picture's name that doesn't end in `.svg` is a wrong command line, with exit code 2, and the
   ending is never added. If `--out` is repeated, each name must have it, and the last is used.
 - The number of `--top` may have leading zeros, but no sign or spaces. A missing number is refused
