@@ -139,11 +139,14 @@ test "--out names the picture" with scenarios {
 
 test "a picture that can't be saved is reported, after the list" with scenarios {
   with_tool(() => {
+    before = all_files()
     expect run_command("{black} {black} -o nowhere/rex.svg") == CommandResult {
       exit_code: 1,
       stdout: "1/1  100.0%  black\n",
       stderr: "coats: the picture wasn't saved: \"nowhere/rex.svg\": no such file or folder\n",
     }
+
+    expect all_files() == before
   })
 }
 
@@ -936,5 +939,63 @@ test "whatever else is wrong, a good N is never blamed" with scenarios {
         expect not run_command(line).stderr.contains("N must be")
       }
     }
+  })
+}
+
+test "an either-or in a red parent's tests gives its chance of hiding merle" with scenarios {
+  with_tool(() => {
+    result = run_command("'looks red; B/B D/D' 'looks red; BB DD m/M|m'")
+    expect result.exit_code == 0
+    expect result.stdout == """
+      1/2  50.0%  red (hidden merle)
+      3/8  37.5%  red
+      1/8  12.5%  red (hidden double merle)  [Health warning: may be deaf or blind]
+
+      Each puppy's chance of being a double merle is 1/8.
+      The mother's chance of hiding merle is 3/4.
+      The father's chance of hiding merle is 1/2.
+      The alternatives of each either-or are counted as equally likely.
+      {untested}
+
+      """
+  })
+}
+
+test "loci may be in any order with commas, and an either-or may have three" with scenarios {
+  with_tool(() => {
+    result = run_command("'m/m, a/Ay|aw|at, ky/ky, D/D, B/B, E/E' 'EE BB DD kyky aa mm'")
+    expect result.exit_code == 0
+    expect result.stdout == """
+      1/2  50.0%  black
+      1/6  16.7%  black with tan points
+      1/6  16.7%  sable
+      1/6  16.7%  wolf sable
+
+      The alternatives of each either-or are counted as equally likely.
+
+      """
+  })
+}
+
+test "--top may come first, with leading zeros" with scenarios {
+  with_tool(() => {
+    result = run_command("--top=001 'Ee Bb DD KBKB aa mm' 'Ee Bb DD KBKB aa mm'")
+    expect result.exit_code == 0
+    expect result.stdout == "9/16  56.3%  black\n7/16  43.8%  3 other coats\n"
+  })
+}
+
+test "each kind of refusal says what's wrong, and changes no file" with scenarios {
+  with_tool(() => {
+    (line, words) = each(
+      ("{black} {black} --had '{"black, ".repeat(19)}black' --had black", "more than 20 puppies"),
+      ("'looks chocolate' {black}", "unknown coat name \"chocolate\""),
+      ("-- {black} --otu", "father's genotype, position 1"),
+      ("--top {two_blacks}", "from 1 to 999"),
+    )
+    before = all_files()
+    result = run_command(line)
+    expect result.exit_code == 2 and result.stdout == "" and result.stderr.contains(words)
+    expect all_files() == before
   })
 }
