@@ -5,6 +5,7 @@ import system
 import ./description
 import ./family { Dog, Family }
 import ./litter
+import ./picture_file
 import ./report
 import ./sheet
 import ./shortlist { Row, Top }
@@ -56,13 +57,8 @@ fn parse_top(typed: Str) -> Top? { Top.of(try typed.parse_digits(10)) }
 fn chosen_top(options: Options) -> Top? { parse_top(try options.top.last()) }
 
 type SvgFile = cli.File
-  where has_svg_ending(it.path().bytes), "the picture is an SVG, so its name must end in .svg"
-
-fn has_svg_ending(name: [u8]) -> Bool {
-  claim result == is_svg_name(name)
-
-  name.lower_ascii().ends_with(".svg")
-}
+  where picture_file.has_svg_ending(it.path().bytes),
+    "the picture is an SVG, so its name must end in .svg"
 
 // Prints what's wrong with the command line, and returns the exit code.
 fn refuse(error: cli.Error) -> u8 {
@@ -130,14 +126,6 @@ fn print_list(rows: [Row], notes: [Text]) {
   io.with_stdout(add => add(list))
 }
 
-const unsaved: LogLine = "coats: the picture wasn't saved"
-
-// It only chooses a message, so a name that can't be looked at doesn't count.
-fn is_link(path: Path) -> Bool {
-  details = file_details.metadata(path, follow: false) catch _ { return false }
-  details?.kind == :link
-}
-
 fn main() -> u8 {
   // Nothing is saved unless both parents and all the puppies were accepted.
   claim before io.save_or_print(_, _) {
@@ -147,7 +135,7 @@ fn main() -> u8 {
   // The picture is only ever saved under a name that ends in .svg, once any links are followed.
   claim before io.save_or_print(out, _) {
     out is some(name)
-      and is_svg_name(name.bytes)
+      and picture_file.is_svg_name(name.bytes)
       and any file_details.resolve_link(_) returned target { target.bytes == name.bytes }
   }
 
@@ -180,7 +168,9 @@ fn main() -> u8 {
     or print_list failed _
     or io.save_or_print failed _
     or file_details.resolve_link failed _
-    or any file_details.resolve_link(_) returned target { not is_svg_name(target.bytes) }
+    or any file_details.resolve_link(_) returned target {
+      not picture_file.is_svg_name(target.bytes)
+    }
 
   if typos.complaint(Env.args().map(it => "{it}")) is some(message) {
     return refuse(cli.invalid("coats", system.unquoted_line(message)))
@@ -194,22 +184,12 @@ fn main() -> u8 {
   print_list(rows, notes) catch e { return io.report(1, "coats: the list is incomplete: {e}") }
 
   path: Path = if options.out.last() is some(file) { file.path() } else { "litter.svg" }
-  target = file_details.resolve_link(path) catch e {
-    if not is_link(path) { return io.report(1, "{unsaved}: {e}") }
-    return io.report(1, "{unsaved}: {path} is a link that can't be followed to an .svg file")
+  picture_file.save(path, rows, report.captions(family) + notes) catch e {
+    return io.report(1, e.message())
   }
-
-  if not has_svg_ending(target.encoded()) {
-    return io.report(1, "{unsaved}: {path} is a link to {target}, which doesn't end in .svg")
-  }
-
-  picture = sheet.svg(rows, report.captions(family) + notes)
-  io.save_or_print(target, add => add(picture)) catch e { return io.report(1, "{unsaved}: {e}") }
 
   io.report(0, "Saved the picture as {path}")
 }
-
-spec fn is_svg_name(name: [u8]) -> Bool { name is [.., '.', 's' | 'S', 'v' | 'V', 'g' | 'G'] }
 
 spec fn are_valid(options: Options) -> Bool {
   description.parent(options.mother.text()) returns mother
