@@ -11,42 +11,6 @@ import ./report
 import ./sheet
 import ./shortlist { Row }
 
-// Returns none after printing what's wrong.
-fn read_parent(whose: Str, typed: Str) -> Dog? {
-  claim if result is some(dog) { description.parent(typed) returns parsed and parsed == dog }
-  claim if description.parent(typed) succeeds { result is not none }
-
-  description.parent(typed) catch mistake {
-    part = if mistake.problem.is_in_name() { "look" } else { "genotype" }
-    io.print_error("coats: {report.rejection("{whose}'s {part}", typed, mistake)}")
-    return none
-  }
-}
-
-// Returns none after printing what's wrong.
-fn read_family(options: Options) -> Family? {
-  claim if result is some(family) { describes(options, family) and litter.is_possible(family) }
-  claim if are_valid(options) { result is not none }
-
-  mother = read_parent("mother", options.mother.text())
-  father = read_parent("father", options.father.text())
-  had = options.had_texts()
-  {
-    puppies = description.puppies(had)
-    description.family_of(try mother, try father, puppies)
-  } catch e {
-    io.print_error("coats: {report.rejection("--had", had[e.source], e.mistake)}")
-    return none
-  }
-}
-
-fn print_list(rows: [Row], notes: [Text]) {
-  claim if succeeds { io.printed() == report.listing(rows, notes) }
-
-  list = report.listing(rows, notes)
-  io.with_stdout(add => add(list))
-}
-
 fn main() -> u8 {
   // Nothing is saved unless both parents and all the puppies were accepted.
   claim before io.save_or_print(_, _) {
@@ -108,25 +72,61 @@ fn main() -> u8 {
   io.report(0, "Saved the picture as {path}")
 }
 
-spec fn are_valid(options: Options) -> Bool {
-  description.parent(options.mother.text()) returns mother
-    and description.parent(options.father.text()) returns father
-    and description.puppies(options.had_texts()) returns puppies
-    and description.family_of(mother, father, puppies) succeeds
+// Returns none after printing what's wrong.
+fn read_family(options: Options) -> Family? {
+  claim if result is some(family) {
+    typed_family(options) == family and litter.is_possible(family)
+  }
+
+  claim if are_valid(options) { result is not none }
+
+  mother = read_parent("mother", options.mother.text())
+  father = read_parent("father", options.father.text())
+  had = options.had_texts()
+  {
+    puppies = description.puppies(had)
+    description.family_of(try mother, try father, puppies)
+  } catch e {
+    io.print_error("coats: {report.rejection("--had", had[e.source], e.mistake)}")
+    return none
+  }
 }
 
-spec fn describes(options: Options, family: Family) -> Bool {
-  description.parent(options.mother.text()) returns mother
-    and description.parent(options.father.text()) returns father
-    and description.puppies(options.had_texts()) returns puppies
-    and description.family_of(mother, father, puppies) returns typed
-    and family == typed
+// Returns none after printing what's wrong.
+fn read_parent(whose: Str, typed: Str) -> Dog? {
+  claim if result is some(dog) { description.parent(typed) returns parsed and parsed == dog }
+  claim if description.parent(typed) succeeds { result is not none }
+
+  description.parent(typed) catch mistake {
+    part = if mistake.problem.is_in_name() { "look" } else { "genotype" }
+    io.print_error("coats: {report.rejection("{whose}'s {part}", typed, mistake)}")
+    return none
+  }
 }
+
+fn print_list(rows: [Row], notes: [Text]) {
+  claim if succeeds { io.printed() == report.listing(rows, notes) }
+
+  list = report.listing(rows, notes)
+  io.with_stdout(add => add(list))
+}
+
+// The family that was typed, or none if any of it is refused.
+spec fn typed_family(options: Options) -> Family? {
+  if description.parent(options.mother.text()) returns mother
+      and description.parent(options.father.text()) returns father
+      and description.puppies(options.had_texts()) returns puppies
+      and description.family_of(mother, father, puppies) returns family {
+    family
+  } else {
+    none
+  }
+}
+
+spec fn are_valid(options: Options) -> Bool { typed_family(options) is not none }
 
 spec fn is_litter(rows: [Row], options: Options) -> Bool {
-  any family: Family {
-    describes(options, family)
-      and litter.is_possible(family)
-      and rows == shortlist.rows(litter.cross(family), options.chosen_top())
-  }
+  typed_family(options) is some(family)
+    and litter.is_possible(family)
+    and rows == shortlist.rows(litter.cross(family), options.chosen_top())
 }
