@@ -6,6 +6,8 @@ import server/scenarios { CommandResult, main_host, read_file, run_command, writ
 
 fn with_tool(scene: fn()) { scenarios.run(main, autostart: false, scene) }
 
+fn saved_picture() -> Text { read_file("litter.svg") else panic("it wasn't saved") }
+
 const black = "'EE BB DD KBKB aa mm'"
 
 test "lists each outcome with its chance" with scenarios {
@@ -112,7 +114,7 @@ test "saves one picture, with the parents and a swatch for each outcome" with sc
       stderr: "Saved the picture as litter.svg\n",
     }
 
-    picture = read_file("litter.svg") else panic("it wasn't saved")
+    picture = saved_picture()
     expect picture.contains("Mother: E/E B/B D/D KB/KB a/a m/m")
     expect picture.contains("Father: E/e B/b D/d KB/KB a/a m/m")
     expect picture.count("class='outcome'") == 1
@@ -123,7 +125,7 @@ test "the picture has the notes, whichever allele of either parent is a guess" w
   with_tool(() => {
     (guess, sure) = ("'EE BB DD KBKB aa {each("M|m/m", "m/M|m")}'", "'EE BB DD KBKB aa MM'")
     expect run_command(each("{guess} {sure}", "{sure} {guess}")).exit_code == 0
-    picture = read_file("litter.svg") else panic("it wasn't saved")
+    picture = saved_picture()
     expect picture.contains("chance of being a double merle is 1/4.")
     expect picture.contains("counted as equally likely")
   })
@@ -158,15 +160,14 @@ test "a rejected genotype leaves the last picture alone" with scenarios {
   })
 }
 
-const wrong_ending =
-  "coats: --out: the picture is an SVG, so its name must end in .svg (see --help)\n"
+const wrong_ending = "--out: the picture is an SVG, so its name must end in .svg"
 
 test "a photo isn't replaced by a picture that's saved under its name" with scenarios {
   with_tool(() => {
     write_file("bella.png", "a photo\n")
     result = run_command("{black} {black} --out bella.png")
     expect read_file("bella.png") == "a photo\n"
-    expect result == CommandResult { exit_code: 2, stderr: wrong_ending }
+    expect result == refusal(wrong_ending)
   })
 }
 
@@ -179,7 +180,7 @@ test "any name that doesn't end in .svg is refused, and no file is made" with sc
     for name in ["svg", "rex", "rexsvg", "rex.svgz", "rex.svg.jpg", "'rex.svg '", "rex.svg/"] {
       for out in ["-o {name}", "--out {name}", "--out={name}", "-o {name} -o rex.svg"] {
         result = run_command("{out} {black} {black}")
-        expect result == CommandResult { exit_code: 2, stderr: wrong_ending }
+        expect result == refusal(wrong_ending)
       }
     }
 
@@ -215,9 +216,10 @@ test "of two names, the last is used" with scenarios {
   })
 }
 
-test "the help gives the rule for the picture's name" with scenarios {
+test "the help gives the rules for the picture's name and for N" with scenarios {
   with_tool(() => {
-    expect run_command("--help").stdout.contains("its name must end in .svg")
+    help = run_command("--help").stdout
+    expect help.contains("its name must end in .svg") and help.contains("N is from 1 to 999")
   })
 }
 
@@ -267,6 +269,14 @@ test "an argument with a dash is an unknown option or a genotype, by its shape" 
   })
 }
 
+// Each name that follows two dashes in the help.
+fn options_in_help() -> Set<Text> {
+  help = run_command("--help").stdout
+  options = Set.of(help.words().filter_map(word => word.strip_prefix("--").map(it => "{it}")))
+  expect ["out", "had", "top", "help"].all(option => options.has(option))
+  options
+}
+
 // Each way to drop, double, change or swap a letter.
 fn typos_of(word: Str) -> List<Text> {
   var typos = List<Text>()
@@ -282,14 +292,12 @@ fn typos_of(word: Str) -> List<Text> {
 test "each typo of each option in the help is named, wherever it stands" with scenarios {
   with_tool(() => {
     before = all_files()
-    help = run_command("--help").stdout
-    options = help.words().filter_map(word => word.strip_prefix("--"))
-    expect ["out", "had", "top", "help"].all(option => options.has(option))
-    for option in Set.of(options.map(word => "{word}")) {
+    for option in options_in_help() {
       for typo in typos_of(option) {
         for line in [
           "--{typo}",
           "--{typo} {black}",
+          "{black} {black} --{typo} 3",
           "{black} --{typo}=x.svg {black}",
           "{black} {black} -o x.svg --{typo}",
           "--out=x.svg --{typo} -- {black} {black}",
@@ -374,7 +382,7 @@ test "a black dog may be dominant black or recessive black" with scenarios {
       {untested}
 
       """
-    picture = read_file("litter.svg") else panic("it wasn't saved")
+    picture = saved_picture()
     expect picture.contains(">Mother: looks black; E/E B/B D/D<") and picture.contains(untested)
   })
 }
@@ -479,7 +487,7 @@ test "--had may be repeated, and works with plain genotypes" with scenarios {
       The alternatives of each either-or are counted as equally likely.
 
       """
-    picture = read_file("litter.svg") else panic("it wasn't saved")
+    picture = saved_picture()
     expect picture.contains(">Earlier puppies: black with tan points, black with tan points<")
   })
 }
@@ -540,13 +548,6 @@ test "a wrong --had is refused, and is reported beside a parent's mistake" with 
   })
 }
 
-test "--hda suggests --had" with scenarios {
-  with_tool(() => {
-    expect run_command("{black} {black} --hda black")
-      == refusal("unknown option --hda. Did you mean --had?")
-  })
-}
-
 test "a long fraction is left off its card, even for two plain genotypes" with scenarios {
   with_tool(() => {
     mother = "'E|e|Em/Em b/B|b D|d/D kbr/kbr|ky|KB aw|a|at|Ay/a|at|Ay M|m/M|m'"
@@ -556,7 +557,7 @@ test "a long fraction is left off its card, even for two plain genotypes" with s
       run_command("{mother} {father} {had}").stdout.cut_text("\n\n").0.lines().map(it => "{it}")
     fractions = rows.filter_map(row => row.words().first())
     longest = fractions.max_by(it => it.size) else panic("nothing is listed")
-    picture = read_file("litter.svg") else panic("it wasn't saved")
+    picture = saved_picture()
     expect longest.size > 16 and not picture.contains(longest)
   })
 }
@@ -576,7 +577,7 @@ test "--top shows the likeliest coats and their ties, and sums up the rest" with
       {untested}
 
       """
-    cards = (read_file("litter.svg") else panic("it wasn't saved")).split_text("class='outcome'")
+    cards = saved_picture().split_text("class='outcome'")
     expect cards.size == 5 and cards[1].contains(">black<") and cards[3].contains(">liver<")
     expect cards[4].contains(">298/1323 (22.5%)<") and cards[4].contains(">53 other coats<")
   })
@@ -643,7 +644,7 @@ test "the last --top is used, and the rest's card leaves off a long fraction" wi
       {untested}
 
       """
-    expect read_file("litter.svg") is some(picture) and picture.contains(">24.2%<")
+    expect saved_picture().contains(">24.2%<")
   })
 }
 
@@ -657,7 +658,7 @@ test "double merles among the rest keep their warning and their note" with scena
       Each puppy's chance of being a double merle is 1/4.
 
       """
-    picture = read_file("litter.svg") else panic("it wasn't saved")
+    picture = saved_picture()
     expect picture.count("Health warning") == 1 and picture.contains("double merle is 1/4.")
   })
 }
@@ -685,14 +686,6 @@ test "any --top but digits from 1 to 999 is refused with that range" with scenar
   })
 }
 
-test "--tpo suggests --top, and the help gives its range" with scenarios {
-  with_tool(() => {
-    expect run_command("{two_blacks} --tpo 3")
-      == refusal("unknown option --tpo. Did you mean --top?")
-    expect run_command("--help").stdout.contains("N is from 1 to 999")
-  })
-}
-
 const missed_merle =
   "Merle is easily missed on a sable. These chances hold only if none was missed."
 
@@ -709,7 +702,7 @@ test "a sable parent brings a caution to the list and the picture" with scenario
       {untested}
 
       """
-    expect read_file("litter.svg") is some(picture) and picture.count(">{missed_merle}<") == 1
+    expect saved_picture().count(">{missed_merle}<") == 1
   })
 }
 
@@ -833,7 +826,7 @@ test "the rest's line and card give the double merles' own chance" with scenario
       {untested}
 
       """
-    picture = read_file("litter.svg") else panic("it wasn't saved")
+    picture = saved_picture()
     expect picture.contains(">56 double merles (25.0% of<") and picture.contains(">all puppies)<")
   })
 }
@@ -912,10 +905,7 @@ test "-top 3 is told that it needs two dashes" with scenarios {
 test "each option in the help is told of a missing dash, wherever it stands" with scenarios {
   with_tool(() => {
     before = all_files()
-    help = run_command("--help").stdout
-    for option in Set.of(
-      help.words().filter_map(word => word.strip_prefix("--").map(it => "{it}"))
-    ) {
+    for option in options_in_help() {
       for value in if option == "help" { [""] } else { ["", " 3", "=3", " 0", "=x.svg"] } {
         typed = "-{option}{value}"
         for line in [typed, "{typed} {black} {black}", "{black} --top 3 {black} {typed}"] {
