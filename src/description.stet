@@ -5,7 +5,8 @@ import ./family { Dog, Family, max_puppies }
 import ./litter
 import ./looks { Look }
 import ./mendel
-import ./notation { Mistake, Problem }
+import ./mistakes { Mistake, Problem }
+import ./notation
 import ./possible
 
 pub fn parent(text: Str) -> Dog {

@@ -6,6 +6,7 @@ import ./command_line { Options }
 import ./description
 import ./family { Dog, Family }
 import ./litter
+import ./mistakes
 import ./picture_file
 import ./report
 import ./sheet
@@ -80,26 +81,25 @@ fn read_family(options: Options) -> Family? {
 
   claim if are_valid(options) { result is not none }
 
-  mother = read_parent("mother", options.mother.text())
-  father = read_parent("father", options.father.text())
+  mother = read_parent(:mother, options.mother.text())
+  father = read_parent(:father, options.father.text())
   had = options.had_texts()
   {
     puppies = description.puppies(had)
     description.family_of(try mother, try father, puppies)
   } catch e {
-    io.print_error("coats: {report.rejection("--had", had[e.source], e.mistake)}")
+    io.print_error("coats: {mistakes.rejection(:had, had[e.source], e.mistake)}")
     return none
   }
 }
 
 // Returns none after printing what's wrong.
-fn read_parent(whose: Str, typed: Str) -> Dog? {
+fn read_parent(source: mistakes.Source, typed: Str) -> Dog? {
   claim if result is some(dog) { description.parent(typed) returns parsed and parsed == dog }
   claim if description.parent(typed) succeeds { result is not none }
 
   description.parent(typed) catch mistake {
-    part = if mistake.problem.is_in_name() { "look" } else { "genotype" }
-    io.print_error("coats: {report.rejection("{whose}'s {part}", typed, mistake)}")
+    io.print_error("coats: {mistakes.rejection(source, typed, mistake)}")
     return none
   }
 }

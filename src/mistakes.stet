@@ -1,132 +1,106 @@
-// What makes a mistake real, and the first in its genotype, as the claims on notation.stet state
-// it. `before` is the text that leads up to a mistake's position, and `after` is the rest. Nothing
-// here is built into the program.
-import ./genes { Allele, Choice, Gene, Locus }
-import ./grammar {
-  are_alternatives, has_locus, is_between_words, is_separator, reads_as, spelled, spells,
-}
-import ./notation { Problem }
+// The mistakes that a parent or an earlier puppy can have, and all the words that refuse them.
+import printf
+import ./family
+import ./genes { Allele, Locus }
 
-// All that's before the mistake is whole genes, and then perhaps the start of one more.
-pub spec fn is_first(before: [u8], after: [u8], problem: Problem) -> Bool {
-  any given: List<Gene> {
-    if problem is :missing_locus(locus) {
-      after == "" and reads_as(before, given) and not has_locus(given, locus)
-    } else {
-      any start in 0..=before.size {
-        reads_as(before[..start], given)
-          and is_between_words(before[..start])
-          and is_in_gene(before[start..], after, given, problem)
-      }
-    }
+pub type Problem =
+  // notation.stet finds these, in a genotype or in the tests after a look.
+  | expected_allele
+  | unknown_allele(Text)
+  | wrong_locus(Allele, Locus)
+  | repeated_alternative(Allele)
+  | expected_slash
+  | expected_separator
+  | repeated_locus(Locus)
+  | missing_locus(Locus)
+  // description.stet finds these, in a look or among the puppies.
+  | missing_name
+  | unknown_name(Text)
+  | tests_dont_fit
+  | merle_not_in_look
+  | too_many_puppies
+  | impossible_puppy(number: Int, name: Text)
+
+// The position counts characters, from 1.
+pub data Mistake { position: Int, problem: Problem }
+
+// The argument that has a mistake.
+pub type Source = mother | father | had
+
+// Says what's wrong, and points at it in what was typed.
+pub fn rejection(source: Source, typed: Str, mistake: Mistake) -> Text {
+  problem = mistake.problem
+  text = """
+    {subject(source, problem)}, position {mistake.position}: {printable(problem.message())}
+      {printable(typed)}
+      {"^".pad_start(mistake.position)}
+    """
+
+  if problem.advice() is some(advice) { "{text}\n{advice}" } else { text }
+}
+
+fn subject(source: Source, problem: Problem) -> Text {
+  part = if problem is :missing_name | :unknown_name(_) { "look" } else { "genotype" }
+  match source {
+    :mother => "mother's {part}"
+    :father => "father's {part}"
+    :had => "--had"
   }
 }
 
-// Here `before` begins where the gene does, and `given` has the genes that came earlier.
-pub spec fn is_in_gene(before: [u8], after: [u8], given: [Gene], problem: Problem) -> Bool {
-  if problem is :expected_separator {
-    not is_end_of_word(after)
-      and is_end_of_choice(after)
-      and any gene: Gene { spells(before, gene) and not has_locus(given, gene.locus()) }
-  } else if before == "" {
-    is_bad_start(after, given, problem)
-  } else {
-    any first: Choice {
-      are_alternatives(first, first[0].locus)
-        and not has_locus(given, first[0].locus)
-        and is_past_first_choice(before, after, first, problem)
-    }
+pub fn Problem.message(self) -> Text {
+  match self {
+    :expected_allele => "expected an allele"
+    :unknown_allele(symbol) => "unknown allele \"{symbol}\""
+    :wrong_locus(allele, locus) => "{allele.symbol} doesn't belong to {describe(locus)}"
+    :repeated_alternative(allele) => "{allele.symbol} is already in this either-or"
+    :expected_slash => "expected a slash and a second allele"
+    :expected_separator => "expected a space, as a locus has just two alleles"
+    :repeated_locus(locus) => "the {locus.title} locus is given twice"
+    :missing_locus(locus) => "{describe(locus)} is missing"
+    :missing_name => "expected a coat's name"
+    :unknown_name(name) => "unknown coat name \"{name}\""
+    :tests_dont_fit | :merle_not_in_look => "these tests can't fit a dog of that look"
+    :too_many_puppies => "more than {family.max_puppies} puppies in all"
+    :impossible_puppy(1, name) => "these parents can't have had puppy 1, \"{name}\""
+    :impossible_puppy(number, name) =>
+      "these parents can't have had puppy {number}, \"{name}\", as well as those before it"
   }
 }
 
-// A word can't start with anything but an allele or a joined pair, of a new locus.
-pub spec fn is_bad_start(after: [u8], given: [Gene], problem: Problem) -> Bool {
-  if problem is :repeated_locus(locus) {
-    has_locus(given, locus) and any allele: Allele {
-      allele.locus == locus and (symbol_at(after) == allele.symbol or is_joined_pair(after, allele))
-    }
-  } else {
-    not is_end_of_word(after)
-      and is_bad_allele(after, none, problem)
-      and every allele: Allele { not is_joined_pair(after, allele) }
+// What goes under the caret.
+fn Problem.advice(self) -> Text? {
+  match self {
+    :expected_allele | :unknown_allele(_) => allele_guide()
+    :missing_name | :unknown_name(_) => name_guide
+    :merle_not_in_look => "A dog with an M needs \"merle\" in its look, however faint the merle is."
+    else => none
   }
 }
 
-// The mistake is where a slash is due, or an allele is due after a bar or the slash.
-pub spec fn is_past_first_choice(
-  before: [u8],
-  after: [u8],
-  first: Choice,
-  problem: Problem,
-) -> Bool {
-  locus = first[0].locus
-  (before == spelled(first)
-      and problem is :expected_slash
-      and is_end_of_choice(after)
-      and not after.starts_with("/"))
-    or (before == spelled(first) + "|" and is_bad_alternative(after, first, problem))
-    or (before == spelled(first) + "/" and is_bad_allele(after, locus, problem))
-    or any second: Choice {
-      are_alternatives(second, locus)
-        and before == spelled(first) + "/" + spelled(second) + "|"
-        and is_bad_alternative(after, second, problem)
-    }
+fn describe(locus: Locus) -> Text {
+  "the {locus.title} locus ({locus.alleles().map(allele => allele.symbol).join(", ")})"
 }
 
-pub spec fn is_bad_alternative(after: [u8], earlier: Choice, problem: Problem) -> Bool {
-  if problem is :repeated_alternative(allele) {
-    symbol_at(after) == allele.symbol and earlier.has(allele)
-  } else {
-    is_bad_allele(after, earlier[0].locus, problem)
-  }
+// Each character takes one column, so that the caret lines up.
+fn printable(text: Str) -> Text {
+  printf.replace_control_chars(text.split_in(ascii_set("\t\r\n")).join(" "))
 }
 
-// An allele is due here, of the `wanted` locus if there is one.
-pub spec fn is_bad_allele(after: [u8], wanted: Locus?, problem: Problem) -> Bool {
-  symbol = symbol_at(after)
-  match problem {
-    :expected_allele => symbol == ""
-    :unknown_allele(quoted) => symbol != ""
-      and symbol == quoted
-      and every allele: Allele { symbol != allele.symbol }
-    :wrong_locus(allele, locus) =>
-      symbol == allele.symbol and wanted == locus and allele.locus != locus
-    else => false
-  }
+fn allele_guide() -> Text {
+  loci = Locus.all.map(locus => locus.alleles().map(allele => allele.symbol).join(" "))
+  "The alleles are {loci.join(", ")}.\nWrite one that you don't know as an either-or, as in B/B|b."
 }
 
-// Whether a text starts with this allele and another of its locus, which no slash or bar follows.
-pub spec fn is_joined_pair(text: [u8], first: Allele) -> Bool {
-  symbol = symbol_at(text)
-  not text[symbol.size..].starts_with("/")
-    and not text[symbol.size..].starts_with("|")
-    and any second: Allele {
-      second.locus == first.locus and symbol == first.symbol.bytes + second.symbol.bytes
-    }
-}
-
-// The letters and digits that a text starts with.
-pub spec fn symbol_at(text: [u8]) -> [u8] {
-  text[..text.find_where(byte => not is_in_symbol(byte)) else text.size]
-}
-
-pub spec fn is_in_symbol(byte: u8) -> Bool { byte.is_letter() or byte.is_digit() }
-
-pub spec fn is_end_of_symbol(after: [u8]) -> Bool { after == "" or not is_in_symbol(after[0]) }
-
-pub spec fn is_end_of_choice(after: [u8]) -> Bool {
-  is_end_of_symbol(after) and not after.starts_with("|")
-}
-
-pub spec fn is_end_of_word(after: [u8]) -> Bool { after == "" or is_separator(after[0]) }
-
-pub proof fn follows_whole_genes(
-  done: [u8],
-  given: List<Gene>,
-  before: [u8],
-  after: [u8],
-  problem: Problem,
-) {
-  require reads_as(done, given), is_between_words(done), is_in_gene(before, after, given, problem)
-  claim is_first(done + before, after, problem)
-}
+const name_guide = """
+  A name is one of these, where a part in brackets may be left out:
+    COLOR [POINTS]
+    [double] COLOR merle [POINTS]
+    [COLOR] PATTERN [with a mask]
+    [double] [COLOR] PATTERN merle [with a mask]
+    red, copper red with a liver nose, pale red with a blue nose, creamy red with a lilac nose
+  COLOR is black, liver, blue or lilac. In a merle, black is called blue, and blue is called slate.
+  PATTERN is sable, brindle, wolf sable or wolf sable brindle. A black dog has no COLOR before it.
+  POINTS is "with tan points" or "with brindle points", and may go on "and a mask".
+  Hidden merle can't be seen, so leave it out.
+  """

@@ -1,29 +1,10 @@
 // Reads a genotype as a person types it, such as "E/e Bb D/D|d ky/ky at/a M/m".
 import scan { Scanner }
-import ./family
+import ./first_mistake { is_end_of_choice, is_end_of_symbol, is_joined_pair, symbol_at }
 import ./genes { Allele, Choice, Gene, Locus, Parent }
 import ./grammar { are_alternatives, has_locus, is_between_words, reads_as, spelled, spells }
-import ./mistakes { is_end_of_choice, is_end_of_symbol, is_joined_pair, symbol_at }
+import ./mistakes { Mistake, Problem }
 import ./valid
-
-pub type Problem =
-  | expected_allele
-  | unknown_allele(Text)
-  | wrong_locus(Allele, Locus)
-  | repeated_alternative(Allele)
-  | expected_slash
-  | expected_separator
-  | repeated_locus(Locus)
-  | missing_locus(Locus)
-  | missing_name
-  | unknown_name(Text)
-  | tests_dont_fit
-  | merle_not_in_look
-  | too_many_puppies
-  | impossible_puppy(number: Int, name: Text)
-
-// The position counts characters, from 1.
-pub data Mistake { position: Int, problem: Problem }
 
 pub fn parse(text: Str) -> Parent {
   // Nothing is guessed or dropped: the parent has just the genes that the text's words spell, each
@@ -91,7 +72,7 @@ spec fn is_first_mistake(text: [u8], found: Mistake) -> Bool {
   at = found.position - 1
   0 <= at <= text.size
     and is_ascii(text[..at])
-    and mistakes.is_first(text[..at], text[at..], found.problem)
+    and first_mistake.is_first(text[..at], text[at..], found.problem)
 }
 
 spec fn is_ascii(text: [u8]) -> Bool {
@@ -109,7 +90,7 @@ fn read_genes(text: Str) -> List<Gene> {
   while not scanner.is_at_end() {
     invariant scanner.text == text and is_in_step(scanner)
     invariant reads_as(consumed(scanner), given) and is_ascii(consumed(scanner))
-    invariant scanner.is_at_end() or not mistakes.is_end_of_word(scanner.rest)
+    invariant scanner.is_at_end() or not first_mistake.is_end_of_word(scanner.rest)
     invariant scanner.is_at_end() or is_between_words(consumed(scanner))
 
     spec done = consumed(scanner)
@@ -120,7 +101,7 @@ fn read_genes(text: Str) -> List<Gene> {
     if gap.is_empty() and not scanner.is_at_end() {
       prove consumed(scanner) == done + word
       proof grammar.gene_is_added(done, given, word, gene, [])
-      proof mistakes.follows_whole_genes(done, given, word, scanner.rest, :expected_separator)
+      proof first_mistake.follows_whole_genes(done, given, word, scanner.rest, :expected_separator)
       fail mistake(scanner.offset(), :expected_separator)
     }
 
@@ -180,9 +161,9 @@ fn read_gene(edit scanner: Scanner, given: [Gene]) -> Gene {
       and is_end_of_choice(scanner.rest)
   }
 
-  claim if fails found and not mistakes.is_end_of_word((old scanner).rest) {
+  claim if fails found and not first_mistake.is_end_of_word((old scanner).rest) {
     is_ahead(old scanner, found)
-      and mistakes.is_in_gene(
+      and first_mistake.is_in_gene(
         leading_to(old scanner, found),
         starting_at(old scanner, found),
         given,
@@ -258,7 +239,11 @@ fn read_choice(edit scanner: Scanner, first: Allele) -> Choice {
       earlier[0] == first
         and are_alternatives(earlier, first.locus)
         and first.symbol.bytes + leading_to(old scanner, found) == spelled(earlier) + "|"
-        and mistakes.is_bad_alternative(starting_at(old scanner, found), earlier, found.problem)
+        and first_mistake.is_bad_alternative(
+          starting_at(old scanner, found),
+          earlier,
+          found.problem,
+        )
     }
   }
 
@@ -290,7 +275,7 @@ fn read_allele(edit scanner: Scanner, locus: Locus?) -> Allele {
 
   claim if fails found {
     found.position == (old scanner).offset() + 1
-      and mistakes.is_bad_allele((old scanner).rest, locus, found.problem)
+      and first_mistake.is_bad_allele((old scanner).rest, locus, found.problem)
   }
 
   start = scanner.offset()
@@ -322,29 +307,3 @@ pub fn written(genes: [Gene]) -> Text {
 }
 
 fn written_choice(choice: Choice) -> Text { choice.map(allele => allele.symbol).join("|") }
-
-pub fn Problem.is_in_name(self) -> Bool { self is :missing_name | :unknown_name(_) }
-
-pub fn Problem.message(self) -> Text {
-  match self {
-    :expected_allele => "expected an allele"
-    :unknown_allele(symbol) => "unknown allele \"{symbol}\""
-    :wrong_locus(allele, locus) => "{allele.symbol} doesn't belong to {describe(locus)}"
-    :repeated_alternative(allele) => "{allele.symbol} is already in this either-or"
-    :expected_slash => "expected a slash and a second allele"
-    :expected_separator => "expected a space, as a locus has just two alleles"
-    :repeated_locus(locus) => "the {locus.title} locus is given twice"
-    :missing_locus(locus) => "{describe(locus)} is missing"
-    :missing_name => "expected a coat's name"
-    :unknown_name(name) => "unknown coat name \"{name}\""
-    :tests_dont_fit | :merle_not_in_look => "these tests can't fit a dog of that look"
-    :too_many_puppies => "more than {family.max_puppies} puppies in all"
-    :impossible_puppy(1, name) => "these parents can't have had puppy 1, \"{name}\""
-    :impossible_puppy(number, name) =>
-      "these parents can't have had puppy {number}, \"{name}\", as well as those before it"
-  }
-}
-
-fn describe(locus: Locus) -> Text {
-  "the {locus.title} locus ({locus.alleles().map(allele => allele.symbol).join(", ")})"
-}

@@ -1,12 +1,9 @@
-// The text that a person reads: the list of outcomes, or what's wrong with what they typed.
-import printf
+// The words about a litter: its list, its notes and the picture's captions.
 import ./chance
 import ./coat
 import ./description
 import ./family { Dog, Family }
-import ./genes { Locus }
 import ./litter { Outcome }
-import ./notation { Mistake }
 import ./shortlist { Row }
 
 // A line for each row, and then any notes.
@@ -96,43 +93,3 @@ pub fn captions(family: Family) -> List<Text> {
 
   given
 }
-
-// Says what's wrong, and points at it in what was typed.
-pub fn rejection(subject: Str, typed: Str, mistake: Mistake) -> Text {
-  var text = """
-    {subject}, position {mistake.position}: {printable(mistake.problem.message())}
-      {printable(typed)}
-      {"^".pad_start(mistake.position)}
-    """
-
-  if mistake.problem is :unknown_allele(_) | :expected_allele { text.add("\n{allele_guide()}") }
-  if mistake.problem.is_in_name() { text.add("\n{name_guide}") }
-  if mistake.problem is :merle_not_in_look {
-    text.add("\nA dog with an M needs \"merle\" in its look, however faint the merle is.")
-  }
-
-  text
-}
-
-// Each character takes one column, so that the caret lines up.
-fn printable(text: Str) -> Text {
-  printf.replace_control_chars(text.split_in(ascii_set("\t\r\n")).join(" "))
-}
-
-fn allele_guide() -> Text {
-  loci = Locus.all.map(locus => locus.alleles().map(allele => allele.symbol).join(" "))
-  "The alleles are {loci.join(", ")}.\nWrite one that you don't know as an either-or, as in B/B|b."
-}
-
-const name_guide = """
-  A name is one of these, where a part in brackets may be left out:
-    COLOR [POINTS]
-    [double] COLOR merle [POINTS]
-    [COLOR] PATTERN [with a mask]
-    [double] [COLOR] PATTERN merle [with a mask]
-    red, copper red with a liver nose, pale red with a blue nose, creamy red with a lilac nose
-  COLOR is black, liver, blue or lilac. In a merle, black is called blue, and blue is called slate.
-  PATTERN is sable, brindle, wolf sable or wolf sable brindle. A black dog has no COLOR before it.
-  POINTS is "with tan points" or "with brindle points", and may go on "and a mask".
-  Hidden merle can't be seen, so leave it out.
-  """

@@ -1,14 +1,14 @@
 // Shows that a valid genotype has no mistake, so that `notation.parse` has to accept it. Nothing
 // here is built into the program.
+import ./first_mistake {
+  is_bad_allele, is_bad_alternative, is_end_of_choice, is_end_of_symbol, is_end_of_word, is_in_gene,
+  is_in_symbol, symbol_at,
+}
 import ./genes { Allele, Choice, Gene, Locus }
 import ./grammar {
   are_alternatives, has_locus, is_between_words, is_separator, reads_as, spelled, spells, words,
 }
-import ./mistakes {
-  is_bad_allele, is_bad_alternative, is_end_of_choice, is_end_of_symbol, is_end_of_word, is_in_gene,
-  is_in_symbol, symbol_at,
-}
-import ./notation { Problem }
+import ./mistakes { Problem }
 
 // Whether a text has a word for each of these genes, and they cover every locus once.
 pub spec fn is_genotype(text: [u8], genes: [Gene]) -> Bool {
@@ -17,7 +17,7 @@ pub spec fn is_genotype(text: [u8], genes: [Gene]) -> Bool {
 
 pub proof fn has_no_mistake(before: [u8], after: [u8], genes: [Gene], problem: Problem) {
   require is_genotype(before + after, genes)
-  claim not mistakes.is_first(before, after, problem)
+  claim not first_mistake.is_first(before, after, problem)
 
   prove every given: List<Gene> {
     if after == "" and reads_as(before, given) { is_genotype(before, given) }
@@ -127,12 +127,12 @@ proof fn gene_has_no_mistake(
   } else {
     prove every first: Choice {
       if are_alternatives(first, first[0].locus) {
-        not mistakes.is_past_first_choice(before, after, first, problem)
+        not first_mistake.is_past_first_choice(before, after, first, problem)
       }
     } by {
       if word == spelled(gene.first) + "/" + spelled(gene.second) {
         slashed_gene_is_good(before, after, first, problem, gene, rest)
-      } else if mistakes.is_past_first_choice(before, after, first, problem) {
+      } else if first_mistake.is_past_first_choice(before, after, first, problem) {
         pair_is_one_symbol(word, rest, gene)
       }
     }
@@ -141,7 +141,7 @@ proof fn gene_has_no_mistake(
 
 proof fn start_is_good(word: [u8], rest: [u8], gene: Gene, given: [Gene], problem: Problem) {
   require spells(word, gene), is_end_of_word(rest), not has_locus(given, gene.locus())
-  claim not mistakes.is_bad_start(word + rest, given, problem)
+  claim not first_mistake.is_bad_start(word + rest, given, problem)
 
   first_and_others(gene.first)
   prove every allele: Allele {
@@ -170,7 +170,7 @@ proof fn slashed_gene_is_good(
   require are_alternatives(gene.first, gene.locus()),
     are_alternatives(gene.second, gene.locus()),
     is_end_of_word(rest)
-  claim not mistakes.is_past_first_choice(before, after, first, problem)
+  claim not first_mistake.is_past_first_choice(before, after, first, problem)
 
   tail = "/" + (spelled(gene.second) + rest)
   if before == spelled(first) and is_end_of_choice(after) {
