@@ -126,12 +126,20 @@ pub proof fn risk_is_never_hidden(family: Family) {
   }
 }
 
-// The chance that a puppy is a double merle.
-pub fn risk(outcomes: [Outcome]) -> Chance {
-  Chance {
-    parts: total(outcomes.filter(it => it.coat.needs_warning()).map(it => it.chance.parts)),
-    whole: total(outcomes.map(it => it.chance.parts)),
-  }
+// The chance that a puppy has any of these coats. There must be some, and all from one litter, so
+// that their chances have the same whole.
+pub fn total_chance(outcomes: [Outcome]) -> Chance {
+  Chance { parts: total(outcomes.map(it => it.chance.parts)), whole: outcomes[0].chance.whole }
+}
+
+// The double merles among some of a litter's outcomes, and their chance among all its puppies.
+pub data Risk { coat_count: Size, chance: Chance }
+
+// It's none if there's no double merle.
+pub fn risk(outcomes: [Outcome]) -> Risk? {
+  doubles = outcomes.filter(it => it.coat.needs_warning())
+  if doubles.is_empty() { return none }
+  Risk { coat_count: doubles.size, chance: total_chance(doubles) }
 }
 
 // The chance that a dog whose look hides merle has an M. It's none for any other dog, and at zero.
@@ -218,7 +226,7 @@ fn can_have(mother: Dog, father: Dog, puppies: [Look]) -> Bool {
   Feature.all.all(feature => tally.has_weight(mother, father, puppies, feature))
 }
 
-pub fn total(numbers: [Nat]) -> Nat {
+fn total(numbers: [Nat]) -> Nat {
   claim result.value() == numbers.sum(it => it.value())
 
   var sum = Nat.zero()

@@ -1,4 +1,4 @@
-// The words about a litter: its list, its notes and the picture's captions.
+// The words about a litter: its list, its notes, and the picture's labels and captions.
 import ./chance
 import ./coat
 import ./description
@@ -21,9 +21,9 @@ fn lines(rows: [Row]) -> List<Text> {
   claim result.size == rows.size
   claim every at, row in rows {
     if row.has_double_merle() {
-      result[at].ends_with("  {row.name()}  [Health warning: may be deaf or blind]\n")
+      result[at].ends_with("  {row_name(row)}  [Health warning: may be deaf or blind]\n")
     } else {
-      result[at].ends_with("  {row.name()}\n")
+      result[at].ends_with("  {row_name(row)}\n")
     }
   }
 
@@ -33,16 +33,34 @@ fn lines(rows: [Row]) -> List<Text> {
     fraction = chance.fraction_text(row.chance).pad_start(fraction_width)
     percent = chance.percent_text(row.chance).pad_start(percent_width)
     warning = if row.needs_warning() { "  [{coat.warning}]" } else { "" }
-    "{fraction}  {percent}  {row.name()}{warning}\n"
+    "{fraction}  {percent}  {row_name(row)}{warning}\n"
   })
+}
+
+// What a row is called, on its line and on its card.
+pub fn row_name(row: Row) -> Text {
+  claim if row.subject is :coat(shown) { result == shown.name() }
+
+  match row.subject {
+    :coat(shown) => shown.name()
+    :rest(rest) => rest_name(rest)
+  }
+}
+
+// It gives the count and the chance of any double merles, so that their warning isn't taken to be
+// for all the rest.
+fn rest_name(rest: [Outcome]) -> Text {
+  risk = litter.risk(rest) else return "{rest.size} other coats"
+  count = risk.coat_count.with_noun("double merle", "double merles")
+  "{rest.size} other coats, including {count} ({chance.percent_text(risk.chance)} of all puppies)"
 }
 
 // What a reader should know about the litter as a whole.
 pub fn notes(outcomes: [Outcome], family: Family) -> List<Text> {
   var remarks = List<Text>()
-  risk = litter.risk(outcomes)
-  if not risk.parts.is_zero() {
-    remarks.push("Each puppy's chance of being a double merle is {chance.fraction_text(risk)}.")
+  if litter.risk(outcomes) is some(risk) {
+    fraction = chance.fraction_text(risk.chance)
+    remarks.push("Each puppy's chance of being a double merle is {fraction}.")
   }
 
   (mother, father) = (family.mother, family.father)

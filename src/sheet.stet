@@ -6,6 +6,7 @@ import ./coat { Coat }
 import ./layout { Layout, caption_baseline, card_height, card_width, line_height, margin }
 import ./palette
 import ./portrait
+import ./report
 import ./shortlist { Row }
 
 // As many characters of a name as fit across a card.
@@ -100,7 +101,7 @@ fn card(row: Row) -> Html {
 
   center = card_width / 2
   var labels = List<Html>()
-  for at, line in wrap(row.name(), name_width) {
+  for at, line in wrap(report.row_name(row), name_width) {
     baseline = odds_baseline + 19 + at * line_height
     labels.push("<text x='{center}' y='{baseline}' font-size='14'>{line}</text>")
   }

@@ -9,26 +9,6 @@ import ./mendel
 pub data Row { chance: Chance, subject: Subject }
 pub type Subject = coat(Coat) | rest(List<Outcome>)
 
-pub fn Row.name(self) -> Text {
-  claim if @subject is :coat(coat) { result == coat.name() }
-
-  match @subject {
-    :coat(coat) => coat.name()
-    :rest(rest) => rest_name(rest)
-  }
-}
-
-// It gives the count and the chance of any double merles, so that their warning isn't taken to be
-// for all the rest.
-fn rest_name(rest: [Outcome]) -> Text {
-  doubles = rest.filter(it => it.coat.needs_warning())
-  if doubles.is_empty() { return "{rest.size} other coats" }
-
-  count = doubles.size.with_noun("double merle", "double merles")
-  risk = chance.percent_text(total_chance(doubles))
-  "{rest.size} other coats, including {count} ({risk} of all puppies)"
-}
-
 // A double merle doesn't lose its warning by being counted among the rest.
 pub fn Row.needs_warning(self) -> Bool {
   claim result == @has_double_merle()
@@ -103,13 +83,7 @@ fn shown_count(outcomes: [Outcome], top: Top?) -> Size {
 }
 
 fn rest_row(rest: [Outcome]) -> Row {
-  Row { chance: total_chance(rest), subject: :rest(copy rest) }
-}
-
-// All the chances of a litter have the same whole.
-fn total_chance(outcomes: [Outcome]) -> Chance {
-  parts = litter.total(outcomes.map(it => it.chance.parts))
-  Chance { parts, whole: outcomes[0].chance.whole }
+  Row { chance: litter.total_chance(rest), subject: :rest(copy rest) }
 }
 
 // Whatever N is, a litter's rows lose no coat and no chance, and count none twice.
