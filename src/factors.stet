@@ -452,7 +452,7 @@ proof fn count_is_sum(eggs: [[Allele]], sperm: [[Allele]], puppy: Look, loci: [L
   if eggs.size > 0 { count_is_sum(eggs[1..], sperm, puppy, loci) }
 }
 
-pub proof fn weight_among_is_positive(
+pub proof fn when_weight_among_is_positive(
   dams: [[[Allele]]],
   sires: [[[Allele]]],
   puppies: [Look],
@@ -465,7 +465,7 @@ pub proof fn weight_among_is_positive(
 }
 
 // A family is possible just when each of its features is.
-pub proof fn weight_is_positive(mother: Dog, father: Dog, puppies: [Look]) {
+pub proof fn when_weight_is_positive(mother: Dog, father: Dog, puppies: [Look]) {
   claim mendel.weight(mother, father, puppies) >= 0
   claim every feature: Feature { weight(mother, father, puppies, feature.loci()) >= 0 }
   claim (mendel.weight(mother, father, puppies) > 0)
@@ -474,7 +474,7 @@ pub proof fn weight_is_positive(mother: Dog, father: Dog, puppies: [Look]) {
   weight_is_product(mother, father, puppies)
   prove every feature: Feature { weight(mother, father, puppies, feature.loci()) >= 0 } by {
     gametes_give_the_weight(mother, father, puppies, feature.loci())
-    weight_among_is_positive(
+    when_weight_among_is_positive(
       gametes(mother, feature.loci()),
       gametes(father, feature.loci()),
       puppies,
@@ -482,7 +482,7 @@ pub proof fn weight_is_positive(mother: Dog, father: Dog, puppies: [Look]) {
     )
   }
 
-  product_is_positive(
+  when_product_is_positive(
     weight(mother, father, puppies, Feature.extension.loci()),
     weight(mother, father, puppies, Feature.brown.loci()),
     weight(mother, father, puppies, Feature.dilute.loci()),
@@ -491,7 +491,7 @@ pub proof fn weight_is_positive(mother: Dog, father: Dog, puppies: [Look]) {
   )
 }
 
-proof fn product_is_positive(a: Int, b: Int, c: Int, d: Int, e: Int) {
+proof fn when_product_is_positive(a: Int, b: Int, c: Int, d: Int, e: Int) {
   require a >= 0, b >= 0, c >= 0, d >= 0, e >= 0
   claim a * b * c * d * e >= 0
   claim (a * b * c * d * e > 0) == (a > 0 and b > 0 and c > 0 and d > 0 and e > 0)

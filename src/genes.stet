@@ -49,4 +49,4 @@ pub fn Gene.has_one_locus(self) -> Bool {
 }
 
 // A gene for each locus, in the order of `Locus.all`.
-pub type Parent = List<Gene> where it.size == 6
+pub type Genotype = List<Gene> where it.size == 6

@@ -73,7 +73,11 @@ pub proof fn lists_what_can_be_born(family: Family) {
       and (weight_with(family, next) > 0)
         == mendel.any_pair_fits(family.mother, family.father, family.puppies + [mendel.only(next)])
   } by {
-    factors.weight_is_positive(family.mother, family.father, family.puppies + [mendel.only(next)])
+    factors.when_weight_is_positive(
+      family.mother,
+      family.father,
+      family.puppies + [mendel.only(next)],
+    )
     possible.has_weight_if_any_pair_fits(
       family.mother,
       family.father,
@@ -222,7 +226,7 @@ fn can_have(mother: Dog, father: Dog, puppies: [Look]) -> Bool {
     mendel.weight(mother, father, puppies) == 0
   }
 
-  proof factors.weight_is_positive(mother, father, puppies)
+  proof factors.when_weight_is_positive(mother, father, puppies)
   Feature.all.all(feature => tally.has_weight(mother, father, puppies, feature))
 }
 
@@ -279,7 +283,7 @@ fn coat_weight(family: ProofOnly<Family>, by_feature: [tally.Weights], next: Coa
 
   look = looks.exactly(next)
   proof factors.weight_is_product(family.mother, family.father, family.puppies + [look])
-  proof factors.weight_is_positive(family.mother, family.father, family.puppies + [look])
+  proof factors.when_weight_is_positive(family.mother, family.father, family.puppies + [look])
   var product = Nat.from_u64(1)
   for at, feature in Feature.all {
     product = product.mul(natural(tally.feature_weight(by_feature[at], feature, look)))

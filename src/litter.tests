@@ -1,8 +1,8 @@
 import random
-import ./genes { Allele, Choice, Gene, Locus, Parent }
+import ./genes { Allele, Choice, Gene, Genotype, Locus }
 import ./notation
 
-fn cross_genotypes(mother: Parent, father: Parent) -> List<Outcome> {
+fn cross_genotypes(mother: Genotype, father: Genotype) -> List<Outcome> {
   cross(Family {
     mother: Dog { look: none, tests: mother },
     father: Dog { look: none, tests: father },
@@ -88,7 +88,7 @@ fn model_coat(shown: [Text]) -> Coat {
   }
 }
 
-fn punnett_counts(mother: Parent, father: Parent) -> Map<Coat, Int> {
+fn punnett_counts(mother: Genotype, father: Genotype) -> Map<Coat, Int> {
   var rows: List<(List<Text>, Int)> = [([], 1)]
   for at in 0..6 {
     square = punnett_square(mother[at], father[at])
@@ -101,13 +101,13 @@ fn punnett_counts(mother: Parent, father: Parent) -> Map<Coat, Int> {
   counts
 }
 
-fn model(mother: Parent, father: Parent) -> Map<Coat, Text> {
+fn model(mother: Genotype, father: Genotype) -> Map<Coat, Text> {
   counts = punnett_counts(mother, father)
   total = counts.values().sum()
   Map.of_pairs(counts.map((coat, n) => (coat, "{n / n.gcd(total)}/{total / n.gcd(total)}")))
 }
 
-fn expect_as_model(mother: Parent, father: Parent) {
+fn expect_as_model(mother: Genotype, father: Genotype) {
   outcomes = cross_genotypes(mother, father)
   expected = model(mother, father)
   expect Map.of(outcomes, it => (it.coat, chance.fraction_text(it.chance))) == expected
@@ -131,7 +131,7 @@ fn some_alleles(locus: Locus, pick: u8) -> Choice {
   alleles.filter(allele => (bits >> (Int(allele) - Int(alleles[0]))) % 2 == 1)
 }
 
-fn parent_from(picks: [(u8, u8); 6]) -> Parent {
+fn genotype_from(picks: [(u8, u8); 6]) -> Genotype {
   Locus.all.map(locus => {
     (first, second) = picks[Int(locus)]
     Gene { first: some_alleles(locus, first), second: some_alleles(locus, second) }
@@ -139,7 +139,7 @@ fn parent_from(picks: [(u8, u8); 6]) -> Parent {
 }
 
 test "any cross agrees with Punnett squares" (mother: [(u8, u8); 6], father: [(u8, u8); 6]) {
-  expect_as_model(parent_from(mother), parent_from(father))
+  expect_as_model(genotype_from(mother), genotype_from(father))
 }
 
 test "parents of whom nothing is known can have every coat" {
@@ -150,7 +150,8 @@ test "parents of whom nothing is known can have every coat" {
   expect_as_model(unknown, unknown)
 }
 
-// A model of the ticket's words, which tries every pair of whole genotypes, one at a time.
+// A model for looks and earlier puppies. It tries every pair of whole genotypes, one at a time, and
+// weighs each that fits by its chance of having had those puppies.
 
 // Each way to settle a dog's either-ors, as a gene for each locus.
 fn settled(dog: Dog) -> List<List<Gene>> {

@@ -1,14 +1,14 @@
 // Reads a genotype as a person types it, such as "E/e Bb D/D|d ky/ky at/a M/m".
 import scan { Scanner }
 import ./first_mistake { is_end_of_choice, is_end_of_symbol, is_joined_pair, symbol_at }
-import ./genes { Allele, Choice, Gene, Locus, Parent }
+import ./genes { Allele, Choice, Gene, Genotype, Locus }
 import ./grammar { are_alternatives, has_locus, is_between_words, reads_as, spelled, spells }
 import ./mistakes { Mistake, Problem }
 import ./valid
 
-pub fn parse(text: Str) -> Parent {
-  // Nothing is guessed or dropped: the parent has just the genes that the text's words spell, each
-  // at its own locus.
+pub fn parse(text: Str) -> Genotype {
+  // Nothing is guessed or dropped: the genotype has just the genes that the text's words spell,
+  // each at its own locus.
   claim if succeeds {
     any typed: List<Gene> {
       reads_as(text, typed)
@@ -21,17 +21,17 @@ pub fn parse(text: Str) -> Parent {
   claim if fails found { is_first_mistake(text, found) }
 
   given = read_genes(text)
-  var parent = List<Gene>()
+  var genotype = List<Gene>()
   for at, locus in Locus.all {
-    invariant parent.size == at
-      and every i, gene in parent { given.has(gene) and Int(gene.locus()) == i }
+    invariant genotype.size == at
+      and every i, gene in genotype { given.has(gene) and Int(gene.locus()) == i }
 
     gene = given.first_where(it => it.locus() == locus)
       else fail mistake(text.size, :missing_locus(locus))
-    parent.push(gene)
+    genotype.push(gene)
   }
 
-  parent
+  genotype
 }
 
 // Reads the one to six loci that a dog was tested for.

@@ -66,7 +66,7 @@ test "a locus that's left out isn't guessed" {
 
 fn expect_typo_is_never_guessed(at: Int, typo: Char) {
   text = "{plain[..at]}{typo}{plain[at + 1..]}"
-  parent = parse(text) catch e {
+  genotype = parse(text) catch e {
     start_of_gene = (plain[..at].find_last(' ') else -1) + 1
     end_of_gene = at + 1 + plain[at + 1..].find_or_end(' ')
     expect start_of_gene < e.position <= end_of_gene + 1
@@ -75,7 +75,7 @@ fn expect_typo_is_never_guessed(at: Int, typo: Char) {
 
   // An m in place of the first slash makes another valid pair, which is written with its slash.
   words = text.split_in(separators).filter(word => word != "")
-  expect written(parent) == words.join(" ").replace("Eme ", "Em/e ")
+  expect written(genotype) == words.join(" ").replace("Eme ", "Em/e ")
 }
 
 test "a typo is either rejected within its gene, or read just as it was typed" (

@@ -16,7 +16,7 @@ spec fn can_have(dam: [[Allele]], sire: [[Allele]], puppy: Look, loci: [Locus]) 
   }
 }
 
-spec fn counts(
+spec fn pair_fits(
   dam: [[Allele]],
   sire: [[Allele]],
   mother: Dog,
@@ -37,7 +37,7 @@ proof fn has_ways(dam: [[Allele]], sire: [[Allele]], puppies: [Look], loci: [Loc
 
   if puppies.last() is some(last) {
     has_ways(dam, sire, puppies[..puppies.size - 1], loci)
-    sums.of_pairs_is_positive(
+    sums.when_sum_is_positive(
       picks.of(dam),
       picks.of(sire),
       (egg, sperm) => factors.one_if_look(egg + sperm, last, loci),
@@ -47,23 +47,23 @@ proof fn has_ways(dam: [[Allele]], sire: [[Allele]], puppies: [Look], loci: [Loc
   }
 }
 
-proof fn some_pair_counts(mother: Dog, father: Dog, puppies: [Look], loci: [Locus]) {
+proof fn some_pair_fits(mother: Dog, father: Dog, puppies: [Look], loci: [Locus]) {
   claim weight(mother, father, puppies, loci) >= 0
   claim (weight(mother, father, puppies, loci) > 0) == any dam in genotypes(mother, loci) {
-    any sire in genotypes(father, loci) { counts(dam, sire, mother, father, puppies, loci) }
+    any sire in genotypes(father, loci) { pair_fits(dam, sire, mother, father, puppies, loci) }
   }
 
   prove every dam in genotypes(mother, loci) {
     every sire in genotypes(father, loci) {
       factors.pair_weight(dam, sire, mother, father, puppies, loci) >= 0
         and (factors.pair_weight(dam, sire, mother, father, puppies, loci) > 0)
-          == counts(dam, sire, mother, father, puppies, loci)
+          == pair_fits(dam, sire, mother, father, puppies, loci)
     }
   } by {
     has_ways(dam, sire, puppies, loci)
   }
 
-  sums.of_pairs_is_positive(
+  sums.when_sum_is_positive(
     genotypes(mother, loci),
     genotypes(father, loci),
     (dam, sire) => factors.pair_weight(dam, sire, mother, father, puppies, loci),
@@ -75,10 +75,10 @@ pub proof fn has_weight_if_any_pair_fits(mother: Dog, father: Dog, puppies: [Loo
     == mendel.any_pair_fits(mother, father, puppies)
 
   factors.all_loci_give_the_weight(mother, father, puppies)
-  some_pair_counts(mother, father, puppies, Locus.all)
+  some_pair_fits(mother, father, puppies, Locus.all)
   prove every dam in genotypes(mother, Locus.all) {
     every sire in genotypes(father, Locus.all) {
-      counts(dam, sire, mother, father, puppies, Locus.all)
+      pair_fits(dam, sire, mother, father, puppies, Locus.all)
         == (mendel.fits(dam, mother)
           and mendel.fits(sire, father)
           and every puppy in puppies { mendel.can_have(dam, sire, puppy) })
@@ -102,11 +102,11 @@ pub proof fn exists_by_feature(dog: Dog) {
     == every feature: Feature { factors.gametes(dog, feature.loci()).size > 0 }
 
   has_weight_if_any_pair_fits(dog, dog, [])
-  factors.weight_is_positive(dog, dog, [])
+  factors.when_weight_is_positive(dog, dog, [])
   prove every feature: Feature {
     (weight(dog, dog, [], feature.loci()) > 0) == (factors.gametes(dog, feature.loci()).size > 0)
   } by {
-    some_pair_counts(dog, dog, [], feature.loci())
+    some_pair_fits(dog, dog, [], feature.loci())
   }
 }
 
@@ -134,9 +134,8 @@ pub proof fn look_exists(look: Look) {
   picks.is_listed(genotype, Locus.all.map(locus => picks.of(sides(dog, locus))))
 }
 
+// One of the genotypes that have this look.
 spec fn genotype_for(look: Look) -> [[Allele]] {
-  opaque
-
   claim result.size == 6 and every at, pair in result {
     pair.size == 2 and pair[0].locus == Locus.all[at] and pair[1].locus == Locus.all[at]
   }
@@ -228,7 +227,7 @@ spec fn yields(a: Allele, b: Allele, c: Allele, d: Allele, puppy: Look, feature:
     or shows(feature, [b, d], puppy)
 }
 
-spec fn count_at(
+spec fn pair_fits_at(
   a: Allele,
   b: Allele,
   c: Allele,
@@ -276,10 +275,10 @@ proof fn pairs_at(
   puppies: [Look],
   locus: Locus,
 ) {
-  claim count_at(a, b, c, d, mother, father, puppies, locus)
+  claim pair_fits_at(a, b, c, d, mother, father, puppies, locus)
     == (genotypes(mother, [locus]).has([[a, b]])
       and genotypes(father, [locus]).has([[c, d]])
-      and counts([[a, b]], [[c, d]], mother, father, puppies, [locus]))
+      and pair_fits([[a, b]], [[c, d]], mother, father, puppies, [locus]))
 
   pair_at(a, b, mother, locus)
   prove every puppy in puppies {
@@ -299,32 +298,30 @@ proof fn weight_from_alleles(
   puppies: [Look],
   locus: Locus,
 ) {
-  require count_at(a, b, c, d, mother, father, puppies, locus)
+  require pair_fits_at(a, b, c, d, mother, father, puppies, locus)
   claim weight(mother, father, puppies, [locus]) > 0
 
   pairs_at(a, b, c, d, mother, father, puppies, locus)
-  some_pair_counts(mother, father, puppies, [locus])
+  some_pair_fits(mother, father, puppies, [locus])
 }
 
 spec data Alleles { a: Allele, b: Allele, c: Allele, d: Allele }
 
-// The alleles of a pair that counts.
-spec fn example(mother: Dog, father: Dog, puppies: [Look], locus: Locus) -> Alleles {
-  opaque
-
+// The alleles of a pair that fits.
+spec fn fitting_alleles(mother: Dog, father: Dog, puppies: [Look], locus: Locus) -> Alleles {
   require weight(mother, father, puppies, [locus]) > 0
-  claim count_at(result.a, result.b, result.c, result.d, mother, father, puppies, locus)
+  claim pair_fits_at(result.a, result.b, result.c, result.d, mother, father, puppies, locus)
 
-  proof some_pair_counts(mother, father, puppies, [locus])
+  proof some_pair_fits(mother, father, puppies, [locus])
   proof are_pairs(mother, locus)
   proof are_pairs(father, locus)
 
   dam = genotypes(mother, [locus]).first_where(dam => any sire in genotypes(father, [locus]) {
-    counts(dam, sire, mother, father, puppies, [locus])
+    pair_fits(dam, sire, mother, father, puppies, [locus])
   }) else never
 
   sire = genotypes(father, [locus])
-      .first_where(sire => counts(dam, sire, mother, father, puppies, [locus]))
+      .first_where(sire => pair_fits(dam, sire, mother, father, puppies, [locus]))
     else never
   proof pairs_at(dam[0][0], dam[0][1], sire[0][0], sire[0][1], mother, father, puppies, locus)
   Alleles { a: dam[0][0], b: dam[0][1], c: sire[0][0], d: sire[0][1] }
@@ -343,9 +340,9 @@ pub proof fn puppy_takes_after(mother: Dog, father: Dog, puppies: [Look], next: 
   claim takes_after(mother, father, next)
 
   all = puppies + [mendel.only(next)]
-  factors.weight_is_positive(mother, father, all)
-  e = example(mother, father, all, :extension)
-  m = example(mother, father, all, :merle)
+  factors.when_weight_is_positive(mother, father, all)
+  e = fitting_alleles(mother, father, all, :extension)
+  m = fitting_alleles(mother, father, all, :merle)
   prove yields(e.a, e.b, e.c, e.d, mendel.only(next), :extension)
   prove yields(m.a, m.b, m.c, m.d, mendel.only(next), :merle)
 }
@@ -376,8 +373,8 @@ pub proof fn merle_stays_possible(dog: Dog, mate: Dog, puppies: [Look], look: Lo
   claim weight(factors.seen_as(dog, look, :single), mate, puppies, [:merle]) > 0
     or weight(factors.seen_as(dog, look, :double), mate, puppies, [:merle]) > 0
 
-  factors.weight_is_positive(dog, mate, puppies)
-  m = example(dog, mate, puppies, :merle)
+  factors.when_weight_is_positive(dog, mate, puppies)
+  m = fitting_alleles(dog, mate, puppies, :merle)
   (a, b) = with_merle(m.a, m.b, dog)
   seen = factors.seen_as(dog, look, if a == b { :double } else { :single })
   weight_from_alleles(a, b, m.c, m.d, seen, mate, puppies, :merle)
@@ -388,7 +385,7 @@ proof fn double_merle_at_its_locus(mother: Dog, father: Dog, puppies: [Look], ne
   require mendel.may_carry_merle(mother), mendel.may_carry_merle(father)
   claim weight(mother, father, puppies + [mendel.only(next)], [:merle]) > 0
 
-  m = example(mother, father, puppies, :merle)
+  m = fitting_alleles(mother, father, puppies, :merle)
   (a, b) = with_merle(m.a, m.b, mother)
   (c, d) = with_merle(m.c, m.d, father)
 
@@ -406,9 +403,9 @@ pub proof fn double_merle_stays_possible(mother: Dog, father: Dog, puppies: [Loo
   claim mendel.weight(mother, father, puppies + [mendel.only(Coat { ..next, merle: :double })]) > 0
 
   double = Coat { ..next, merle: :double }
-  factors.weight_is_positive(mother, father, puppies)
-  factors.weight_is_positive(mother, father, puppies + [mendel.only(next)])
-  factors.weight_is_positive(mother, father, puppies + [mendel.only(double)])
+  factors.when_weight_is_positive(mother, father, puppies)
+  factors.when_weight_is_positive(mother, father, puppies + [mendel.only(next)])
+  factors.when_weight_is_positive(mother, father, puppies + [mendel.only(double)])
   double_merle_at_its_locus(mother, father, puppies, double)
   prove every feature: Feature {
     weight(mother, father, puppies + [mendel.only(double)], feature.loci()) > 0

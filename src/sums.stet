@@ -81,7 +81,7 @@ pub proof fn of_pair_products<A: Exact>(
   )
 }
 
-pub proof fn of_pairs_is_positive<A: Exact>(hers: [A], his: [A], term: fn(A, A) -> Int) {
+pub proof fn when_sum_is_positive<A: Exact>(hers: [A], his: [A], term: fn(A, A) -> Int) {
   require every x in hers {
     every y in his { term(x, y) >= 0 }
   }

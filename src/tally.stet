@@ -44,7 +44,7 @@ pub fn weight(mother: Dog, father: Dog, puppies: [Look], feature: Feature) -> i1
   dams = gametes_by_genotype(mother, feature)
   sires = gametes_by_genotype(father, feature)
   proof factors.gametes_give_the_weight(mother, father, puppies, feature.loci())
-  proof factors.weight_among_is_positive(dams, sires, puppies, feature.loci())
+  proof factors.when_weight_among_is_positive(dams, sires, puppies, feature.loci())
   var sum: i128 = 0
   for at, eggs in dams {
     invariant sum == factors.weight_among(dams[..at], sires, puppies, feature.loci())
@@ -67,7 +67,7 @@ pub fn has_weight(mother: Dog, father: Dog, puppies: [Look], feature: Feature) -
   dams = gametes_by_genotype(mother, feature)
   sires = gametes_by_genotype(father, feature)
   proof factors.gametes_give_the_weight(mother, father, puppies, feature.loci())
-  proof factors.weight_among_is_positive(dams, sires, puppies, feature.loci())
+  proof factors.when_weight_among_is_positive(dams, sires, puppies, feature.loci())
   dams.any(eggs => sires.any(sperm => ways_to_have(offspring(eggs, sperm), feature, puppies) > 0))
 }
 
