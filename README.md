@@ -159,7 +159,7 @@ Proved:
 - For a parent that's given as looking red, the chance of hiding merle is exact. Only its typed
   alleles can make that zero, and its mate and its puppies can't.
 
-The laws and the weights are written out in src/mendel.stet, and dominance in `by_dominance` in
+The laws and the weights are written out in src/rules/mendel.stet, and dominance in `by_dominance` in
 src/coat.stet. As a check on both, crosses are also tested against Punnett squares, and families
 against a model that tries each pair in turn.
 

@@ -4,10 +4,10 @@ import scan
 import ./family { Dog, Family, max_puppies }
 import ./litter
 import ./looks { Look }
-import ./mendel
 import ./mistakes { Mistake, Problem }
 import ./notation
-import ./possible
+import ./lemmas/possible
+import ./rules/mendel
 
 pub fn parent(text: Str) -> Dog {
   // A valid genotype is never rejected, or taken for a look.

@@ -2,9 +2,9 @@
 // when it has all five of its features, so each can be worked out alone. There are too many pairs
 // of whole genotypes to try, about 94 million.
 import ./coat
-import ./factors
 import ./genes { Allele, Locus }
 import ./looks { Look }
+import ./lemmas/factors
 
 pub type Feature = extension | brown | dilute | markings | merle
 

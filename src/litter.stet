@@ -2,13 +2,13 @@
 import big { Nat }
 import ./chance { Chance }
 import ./coat { Coat, Merle }
-import ./factors
 import ./family { Dog, Family }
 import ./features { Feature }
 import ./looks { Look }
-import ./mendel
-import ./possible
 import ./tally
+import ./lemmas/factors
+import ./lemmas/possible
+import ./rules/mendel
 
 pub data Outcome { coat: Coat, chance: Chance }
 

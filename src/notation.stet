@@ -1,10 +1,11 @@
 // Reads a genotype as a person types it, such as "E/e Bb D/D|d ky/ky at/a M/m".
 import scan { Scanner }
-import ./first_mistake { is_end_of_choice, is_end_of_symbol, is_joined_pair, symbol_at }
 import ./genes { Allele, Choice, Gene, Genotype, Locus }
-import ./grammar { are_alternatives, has_locus, is_between_words, reads_as, spelled, spells }
 import ./mistakes { Mistake, Problem }
-import ./valid
+import ./lemmas/reading
+import ./lemmas/valid
+import ./rules/first_mistake { is_end_of_choice, is_end_of_symbol, is_joined_pair, symbol_at }
+import ./rules/grammar { are_alternatives, has_locus, is_between_words, reads_as, spelled, spells }
 
 pub fn parse(text: Str) -> Genotype {
   // Nothing is guessed or dropped: the genotype has just the genes that the text's words spell,
@@ -49,7 +50,7 @@ pub fn parse_tests(text: Str) -> List<Gene> {
 
 // A valid genotype is never rejected.
 pub proof fn valid_is_accepted(text: Str, genes: [Gene]) {
-  require valid.is_genotype(text, genes)
+  require grammar.is_genotype(text, genes)
   claim parse(text) succeeds
 
   if parse(text) fails found {
@@ -86,7 +87,7 @@ fn read_genes(text: Str) -> List<Gene> {
 
   var scanner = scan.new(text), given = List<Gene>()
   scanner.skip_while(separators)
-  proof grammar.separators_add_no_word([], consumed(scanner))
+  proof reading.separators_add_no_word([], consumed(scanner))
   while not scanner.is_at_end() {
     invariant scanner.text == text and is_in_step(scanner)
     invariant reads_as(consumed(scanner), given) and is_ascii(consumed(scanner))
@@ -100,12 +101,12 @@ fn read_genes(text: Str) -> List<Gene> {
     gap = scanner.eat_while(separators)
     if gap.is_empty() and not scanner.is_at_end() {
       prove consumed(scanner) == done + word
-      proof grammar.gene_is_added(done, given, word, gene, [])
-      proof first_mistake.follows_whole_genes(done, given, word, scanner.rest, :expected_separator)
+      proof reading.gene_is_added(done, given, word, gene, [])
+      proof reading.follows_whole_genes(done, given, word, scanner.rest, :expected_separator)
       fail mistake(scanner.offset(), :expected_separator)
     }
 
-    proof grammar.gene_is_added(done, given, word, gene, gap)
+    proof reading.gene_is_added(done, given, word, gene, gap)
     given.push(gene)
   }
 

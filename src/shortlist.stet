@@ -3,7 +3,7 @@ import ./chance { Chance }
 import ./coat { Coat }
 import ./family { Family }
 import ./litter { Outcome }
-import ./mendel
+import ./rules/mendel
 
 // A line of the list, and a card of the picture.
 pub data Row { chance: Chance, subject: Subject }

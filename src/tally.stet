@@ -1,12 +1,12 @@
 // Adds up the weights of every pair of parents, going by one feature alone. A weight is a number of
 // equally likely ways.
-import ./factors
 import ./family { Dog, Family }
 import ./features { Feature }
 import ./genes { Allele, Locus }
 import ./looks { Look }
-import ./mendel
 import ./picks
+import ./lemmas/factors
+import ./rules/mendel
 
 // Each list of alleles that the next puppy may have at one feature's loci, with its weight.
 pub type Weights = Map<List<Allele>, i128>

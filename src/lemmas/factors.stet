@@ -1,12 +1,12 @@
 // Shows that a family's weight is the product of a weight for each feature. Most of the terms here
-// are those of mendel.stet, going by just some loci. Nothing here is built into the program.
-import ./coat { Merle, copies }
-import ./family { Dog }
-import ./features { Feature }
-import ./genes { Allele, Locus }
-import ./looks { Look }
-import ./mendel { genotypes }
-import ./picks
+// are those of rules/mendel.stet, going by just some loci.
+import ../coat { Merle, copies }
+import ../family { Dog }
+import ../features { Feature }
+import ../genes { Allele, Locus }
+import ../looks { Look }
+import ../picks
+import ../rules/mendel { genotypes }
 import ./sums
 
 pub spec fn feature_of(locus: Locus) -> Feature {

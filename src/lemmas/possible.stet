@@ -1,13 +1,12 @@
 // Shows which families have any weight, for the claims on what a litter must and mustn't have.
-// Nothing here is built into the program.
-import ./coat { Coat, by_dominance, copies }
+import ../coat { Coat, by_dominance, copies }
+import ../family { Dog }
+import ../features { Feature }
+import ../genes { Allele, Locus }
+import ../looks { Look }
+import ../picks
+import ../rules/mendel { always_passes, genotypes, may_have, sides }
 import ./factors { feature_of, fits, has_look, shows, weight }
-import ./family { Dog }
-import ./features { Feature }
-import ./genes { Allele, Locus }
-import ./looks { Look }
-import ./mendel { always_passes, genotypes, may_have, sides }
-import ./picks
 import ./sums
 
 spec fn can_have(dam: [[Allele]], sire: [[Allele]], puppy: Look, loci: [Locus]) -> Bool {

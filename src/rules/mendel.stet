@@ -1,10 +1,10 @@
 // Mendel's laws, and the weight of each pair of parents, as the claims on a litter state them. They
-// go through every pair of whole genotypes. Nothing here is built into the program.
-import ./coat { Coat, by_dominance }
-import ./family { Dog }
-import ./genes { Allele, Locus }
-import ./looks { Look }
-import ./picks
+// go through every pair of whole genotypes.
+import ../coat { Coat, by_dominance }
+import ../family { Dog }
+import ../genes { Allele, Locus }
+import ../looks { Look }
+import ../picks
 
 // In how many equally likely ways two dogs fit all that's known of them, and have these puppies.
 pub spec fn weight(mother: Dog, father: Dog, puppies: [Look]) -> Int {

@@ -1,4 +1,4 @@
-// Facts about sums over pairs, for proofs. Nothing here is built into the program.
+// Facts about sums over pairs.
 
 // If each term is a product, with a factor for each of the two parts that were joined, so is the
 // sum.

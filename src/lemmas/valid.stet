@@ -1,19 +1,15 @@
-// Shows that a valid genotype has no mistake, so that `notation.parse` has to accept it. Nothing
-// here is built into the program.
-import ./first_mistake {
+// Shows that a valid genotype has no mistake, so that `notation.parse` has to accept it.
+import ../genes { Allele, Choice, Gene, Locus }
+import ../mistakes { Problem }
+import ../rules/first_mistake {
   is_bad_allele, is_bad_alternative, is_end_of_choice, is_end_of_symbol, is_end_of_word, is_in_gene,
   is_in_symbol, symbol_at,
 }
-import ./genes { Allele, Choice, Gene, Locus }
-import ./grammar {
-  are_alternatives, has_locus, is_between_words, is_separator, reads_as, spelled, spells, words,
+import ../rules/grammar {
+  are_alternatives, has_locus, is_between_words, is_genotype, is_separator, reads_as, spelled,
+  spells, words,
 }
-import ./mistakes { Problem }
-
-// Whether a text has a word for each of these genes, and they cover every locus once.
-pub spec fn is_genotype(text: [u8], genes: [Gene]) -> Bool {
-  reads_as(text, genes) and every locus: Locus { has_locus(genes, locus) }
-}
+import ./reading
 
 pub proof fn has_no_mistake(before: [u8], after: [u8], genes: [Gene], problem: Problem) {
   require is_genotype(before + after, genes)
@@ -70,8 +66,8 @@ proof fn words_around(done: [u8], word: [u8], rest: [u8]) {
     every byte in word { not is_separator(byte) }
   claim (words(done) + [word]).is_prefix_of(words(done + word + rest))
 
-  grammar.word_is_added(done, word)
-  if rest.size > 0 { grammar.separator_divides(done + word, rest[0], rest[1..]) }
+  reading.word_is_added(done, word)
+  if rest.size > 0 { reading.separator_divides(done + word, rest[0], rest[1..]) }
 }
 
 // The text's first word would have the dash, but a gene starts with an allele's symbol.

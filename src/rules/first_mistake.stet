@@ -1,11 +1,10 @@
 // What makes a mistake real, and the first in its genotype, as the claims on notation.stet state
-// it. `before` is the text that leads up to a mistake's position, and `after` is the rest. Nothing
-// here is built into the program.
-import ./genes { Allele, Choice, Gene, Locus }
+// it. `before` is the text that leads up to a mistake's position, and `after` is the rest.
+import ../genes { Allele, Choice, Gene, Locus }
+import ../mistakes { Problem }
 import ./grammar {
   are_alternatives, has_locus, is_between_words, is_separator, reads_as, spelled, spells,
 }
-import ./mistakes { Problem }
 
 // All that's before the mistake is whole genes, and then perhaps the start of one more.
 pub spec fn is_first(before: [u8], after: [u8], problem: Problem) -> Bool {
@@ -119,14 +118,3 @@ pub spec fn is_end_of_choice(after: [u8]) -> Bool {
 }
 
 pub spec fn is_end_of_word(after: [u8]) -> Bool { after == "" or is_separator(after[0]) }
-
-pub proof fn follows_whole_genes(
-  done: [u8],
-  given: List<Gene>,
-  before: [u8],
-  after: [u8],
-  problem: Problem,
-) {
-  require reads_as(done, given), is_between_words(done), is_in_gene(before, after, given, problem)
-  claim is_first(done + before, after, problem)
-}
