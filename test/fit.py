@@ -1,17 +1,9 @@
 #!/usr/bin/env python3
 # Has Chromium lay out pictures with long captions and fractions, and checks that none is cut off.
-import html
-import json
 import os
-import re
-import shutil
 import subprocess
-import sys
 
-browser = shutil.which("chromium") or shutil.which("chromium-browser")
-if browser is None:
-    open(os.environ["SKIP_FILE"], "w").write("Chromium isn't installed")
-    sys.exit(0)
+import browser
 
 LONGEST = "double lilac wolf sable brindle merle with a mask"
 TESTS = "Em/Em b/b d/d kbr|KB|ky/kbr aw/aw M/M"
@@ -50,12 +42,7 @@ with open("fit.html", "w") as page:
         page.write(open("fit.svg").read())
     page.write(f"<script>{SCRIPT}</script>")
 
-flags = ["--headless", "--no-sandbox", "--user-data-dir=fit-profile"]
-shown = subprocess.run(
-    [browser, *flags, "--dump-dom", "file://" + os.path.abspath("fit.html")],
-    check=True, capture_output=True, text=True, timeout=120,
-).stdout
-pictures = json.loads(html.unescape(re.search("<body>(.*)</body>", shown, re.S)[1]))
+pictures = browser.answer_of("fit.html")
 assert len(pictures) == len(COMMANDS)
 
 

@@ -1,18 +1,12 @@
 #!/usr/bin/env python3
 # Has Chromium draw the picture of all 168 coats, and checks what a reader would see on each card.
 # That catches what the source can't show, such as a marking that's clipped away or painted over.
-import html
 import json
 import os
 import re
-import shutil
 import subprocess
-import sys
 
-browser = shutil.which("chromium") or shutil.which("chromium-browser")
-if browser is None:
-    open(os.environ["SKIP_FILE"], "w").write("Chromium isn't installed")
-    sys.exit(0)
+import browser
 
 UNKNOWN = "Em|E|e/Em|E|e B|b/B|b D|d/D|d KB|kbr|ky/KB|kbr|ky Ay|aw|at|a/Ay|aw|at|a M|m/M|m"
 subprocess.run([os.environ["PROGRAM"], UNKNOWN, UNKNOWN], check=True, stdout=subprocess.DEVNULL)
@@ -88,12 +82,7 @@ with open("page.html", "w") as page:
         page.write(f"<img src='no-{word}.svg'>")
     page.write(f"<script>const AREAS = {json.dumps(AREAS)};{SCRIPT}</script>")
 
-flags = ["--headless", "--no-sandbox", "--allow-file-access-from-files", "--user-data-dir=profile"]
-shown = subprocess.run(
-    [browser, *flags, "--dump-dom", "file://" + os.path.abspath("page.html")],
-    check=True, capture_output=True, text=True, timeout=120,
-).stdout
-cards = json.loads(html.unescape(re.search("<body.*?>(.*)</body>", shown, re.S)[1]))
+cards = browser.answer_of("page.html")
 assert len(cards) == 168
 
 
