@@ -1,9 +1,7 @@
 #!/usr/bin/env python3
 # Has Chromium lay out pictures with long captions and fractions, and checks that none is cut off.
-import os
-import subprocess
-
 import browser
+import coats
 
 LONGEST = "double lilac wolf sable brindle merle with a mask"
 TESTS = "Em/Em b/b d/d kbr|KB|ky/kbr aw/aw M/M"
@@ -37,9 +35,8 @@ with open("fit.html", "w") as page:
     # This is about the widest font that a reader may have as sans-serif.
     page.write("<style>svg { font-family: 'DejaVu Sans', sans-serif }</style><body>")
     for command in COMMANDS:
-        line = [os.environ["PROGRAM"], *command, "--out", "fit.svg"]
-        lists.append(subprocess.run(line, check=True, capture_output=True, text=True).stdout)
-        page.write(open("fit.svg").read())
+        lists.append(coats.run(*command))
+        page.write(open("litter.svg").read())
     page.write(f"<script>{SCRIPT}</script>")
 
 pictures = browser.answer_of("fit.html")
@@ -51,8 +48,7 @@ def is_across(label, area):
 
 
 has_fraction = set()
-for (mother, father, _, had, *_), listed, picture in zip(COMMANDS, lists, pictures):
-    rows, notes = (part.splitlines() for part in listed.split("\n\n"))
+for (mother, father, _, had, *_), (rows, notes), picture in zip(COMMANDS, lists, pictures):
     captions = [f"Mother: {mother}", f"Father: {father}", f"Earlier puppies: {had}", *notes]
     words = " ".join(caption["text"] for caption in picture["captions"])
     assert words.replace("/", "") == " ".join(captions).replace("/", ""), words
@@ -62,9 +58,8 @@ for (mother, father, _, had, *_), listed, picture in zip(COMMANDS, lists, pictur
 
     assert len(picture["cards"]) == len(rows)
     for card, row in zip(picture["cards"], rows):
-        fraction, percent = row.split()[:2]
         odds = card["labels"][0]["text"]
-        assert odds in [f"{fraction} ({percent})", percent], row
+        assert odds in [f"{row.fraction} ({row.percent})", row.percent], row
         assert all(is_across(label, card["frame"]) for label in card["labels"]), row
         middles = [(label["top"] + label["bottom"]) / 2 for label in card["labels"]]
         assert all(label["bottom"] < below for label, below in zip(card["labels"], middles[1:])), row

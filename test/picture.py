@@ -2,14 +2,12 @@
 # Has Chromium draw the picture of all 168 coats, and checks what a reader would see on each card.
 # That catches what the source can't show, such as a marking that's clipped away or painted over.
 import json
-import os
 import re
-import subprocess
 
 import browser
+import coats
 
-UNKNOWN = "Em|E|e/Em|E|e B|b/B|b D|d/D|d KB|kbr|ky/KB|kbr|ky Ay|aw|at|a/Ay|aw|at|a M|m/M|m"
-subprocess.run([os.environ["PROGRAM"], UNKNOWN, UNKNOWN], check=True, stdout=subprocess.DEVNULL)
+coats.run(coats.UNKNOWN, coats.UNKNOWN)
 
 # Small areas of a card, as left, top, width and height.
 AREAS = {
