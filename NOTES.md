@@ -13,10 +13,10 @@
    the rest, their line and their card have the warning, with the chance of just the double merles
    among them.
 6. A genotype that I mistype is rejected with the position of my mistake, and is never guessed at.
-7. A coat's card shows the colors and markings that its name speaks of, and nothing covers any card's
-   name or its warning.
-8. The picture is only ever saved under a name that ends in `.svg`, even through a link, and a refused
-   command changes no file.
+7. A coat's card shows the colors and markings that its name speaks of, and nothing covers any
+   card's name or its warning.
+8. The picture is only ever saved under a name that ends in `.svg`, even through a link, and a
+   refused command changes no file.
 9. A red dog is never taken to be free of merle because of its looks or its puppies. Only its typed
    alleles can clear it.
 
@@ -30,7 +30,6 @@
 - Puppies with the same coat and the same number of merle alleles are one outcome, whatever else
   they carry. Outcomes with the same chance are listed by name.
 - "Blue merle" is a black dog with merle, as breeders use it, so a dilute one is a "slate merle".
-  "Red" always means recessive red, and never liver.
 - Brindle and a mask are only named and painted where there's tan fur for them to show on.
 - A percentage is rounded to a tenth, and one below that is shown as "<0.1%". One above 99.9% that
   isn't certain is shown as ">99.9%". The list's fractions are whole, however long.
@@ -49,8 +48,8 @@
   "looks chocolate", and 6, just past the end, for "looks". An empty `--had` has a missing name, and
   so does a comma with none before or after it. A missing name gets the guide to names too.
 - Tests that can't fit the look are reported at the semicolon, if they have no mistake of their own.
-  If they require an `M`, and the look is neither red nor merle, a line under the caret adds that the
-  look needs "merle", however faint that is. An `M` that's only in an either-or isn't required.
+  If they require an `M`, and the look is neither red nor merle, a line under the caret adds that
+  the look needs "merle", however faint that is. An `M` that's only in an either-or isn't required.
 - The first mistake in each parent, and the first among the puppies, is reported, with exit code 2,
   and nothing is listed or saved. A 21st puppy is such a mistake. If there's none, but no pair that
   fits could have had all the puppies, the first that can't go with those before it is refused in
@@ -63,17 +62,16 @@
     and dashes, it's one slip from what was typed, or either begins the other.
   - `-top`, `-had` and `-out`, alone or with `=` and any value, and `-help` alone, are told that the
     option needs two dashes.
-  - Anything else that starts with `-o`, such as `-orex.svg` or `-o=rex.svg`, is told that `-o` needs
-    a space before its file. `-o =rex.svg` saves as "=rex.svg".
+  - Anything else that starts with `-o`, such as `-orex.svg` or `-o=rex.svg`, is told that `-o`
+    needs a space before its file. `-o =rex.svg` saves as "=rex.svg".
 - A picture's name that doesn't end in `.svg` is a wrong command line, with exit code 2, and the
   ending is never added. If `--out` is repeated, each name must have it, and the last is used.
 - The number of `--top` may have leading zeros, but no sign or spaces. A missing number is refused
   with the range too, and so is an option or a parent in its place.
-- If the picture can't be saved, the list is still printed, any earlier picture is left as it was,
-  and the exit code is 1. If the list can't be printed, no picture is saved.
-- The picture's captions give each parent's look and tests, the earlier puppies as they were ordered,
-  and the notes. A long caption goes on to more lines. A card whose fraction is too long for it has
-  just the percentage.
+- If the list can't be printed, no picture is saved.
+- The picture's captions give each parent's look and tests, the earlier puppies as they were
+  ordered, and the notes. A long caption goes on to more lines. A card whose fraction is too long
+  for it has just the percentage.
 - A portrait is an illustration: every patched merle has blue eyes, and a coat always gets the same
   patches. Merle fades the fur, but not the points, their stripes or a mask. A merle's other stripes
   and its tips are a faded shade of its own pigment, partway to the color of its fur.

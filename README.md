@@ -1,32 +1,66 @@
 # Shelter Coat Color Predictor
 
-`coats` takes two dogs' coat genotypes or looks, mother first. It lists every coat that a puppy may
-have, with its exact chance, and saves an SVG picture with a labeled portrait of each.
+`coats` is for shelter staff and breeders who are asked what colors a litter might be. You tell it
+what the mother and the father look like, or what their DNA tests say. It lists every coat that a
+puppy may have, with its exact chance, and saves a picture with a labeled portrait of each. It also
+warns you if a puppy may be a double merle, since those may be deaf or blind.
 
-    stet build -o tmp/coats
-    tmp/coats "E/E B/b D/D ky/ky at/at M/m" "E/E B/B|b D/D ky/ky at/at M/m"
+## Predicting a litter from looks
+Build the program once. Then give it the mother and the father, in that order, each in quotes.
 
-prints
+    $ stet build -o tmp/coats
+    $ tmp/coats "looks lilac with tan points" "looks lilac with tan points"
+    64/81  79.0%  lilac with tan points
+      1/9  11.1%  creamy red with a lilac nose
+     8/81   9.9%  lilac
 
-    7/16  43.8%  blue merle with tan points
-    7/32  21.9%  black with tan points
-    7/32  21.9%  double blue merle with tan points  [Health warning: may be deaf or blind]
-    1/16   6.3%  liver merle with tan points
-    1/32   3.1%  double liver merle with tan points  [Health warning: may be deaf or blind]
-    1/32   3.1%  liver with tan points
+    Untested alleles start out equally likely, whatever the breed.
+    Saved the picture as litter.svg
+
+Each line gives one puppy's chance of having that coat. Open litter.svg in a browser to see them.
+
+After the word `looks` comes a coat's name, as the list prints it, such as "black", "blue merle" or
+"sable with a mask". Capitals and extra spaces don't matter. If a name is unknown, the program
+points to it and explains how names are made.
+
+Keep these cautions in mind:
+- **"Red" always means recessive red.** Some breeds call liver "red". Type such a dog as "liver".
+- **A red coat hides merle.** A dog that looks red may have no, one or two copies of merle, unless
+  you give its test. Leave out the "(hidden …)" part of a name, since that can't be seen.
+- **A look is taken at its word, though faint merle is easily missed.** A dog that you give as
+  "sable" is counted as having no merle, so no risk of double merles is shown for it. A plain sable
+  is any name with "sable" and without "merle". If a parent is one and its tests don't rule out
+  merle, the list and the picture say "Merle is easily missed on a sable. These chances hold only if
+  none was missed." They also say so if an earlier puppy is one and some possible coat carries
+  merle, hidden or not, whatever `--top` shows. **Merle can be missed on other coats too, and they
+  get no such note.**
+- **The program knows nothing of breeds.** Each allele (version of a gene) that you don't give
+  starts out equally likely, and only the combinations that fit the look are kept. So a black dog is
+  taken to carry liver two times in three.
+
+## Showing just the likeliest coats
+Looks alone often allow dozens of coats. `--top N` shows the N likeliest, and any that have exactly
+the same chance as the last of them.
+
+    $ tmp/coats "looks blue merle" "looks blue merle" --top 2
+    410/1323  31.0%  blue merle
+    205/1323  15.5%  black
+    205/1323  15.5%  double blue merle  [Health warning: may be deaf or blind]
+    503/1323  38.0%  165 other coats, including 55 double merles (9.5% of all puppies)  [Health warning: may be deaf or blind]
 
     Each puppy's chance of being a double merle is 1/4.
-    The alternatives of each either-or are counted as equally likely.
+    Untested alleles start out equally likely, whatever the breed.
+    Saved the picture as litter.svg
 
-and saves litter.svg, which a browser can show. `--out FILE` gives the picture another name.
+The last line adds up the rest, and its warning is for just the double merles among them. If only
+one coat would be left, it's shown too. The notes under the list are always about the whole litter.
+The picture has a card for each line, and the one for the rest has no portrait.
 
-The picture is an SVG, so its name must end in `.svg`, in any mix of capitals. Any other is refused.
-A run replaces the SVG of that name without asking, even through a link. But if the name leads,
-through one link or several, to one that doesn't end in `.svg`, the picture can't be saved. The list
-is still printed, no file is made or changed, and the exit code is 1.
+N is a whole number from 1 to 999, in digits. If you repeat `--top`, each N must be good, and the
+last is used.
 
-## Typing a genotype
-Give all six loci, in any order, inside one pair of quotes. Capitals matter.
+## Giving DNA tests
+A dog has two alleles at each of six places, called loci. Together they're its genotype.
 
 | Locus | Alleles, most dominant first |
 |-|-|
@@ -37,165 +71,91 @@ Give all six loci, in any order, inside one pair of quotes. Capitals matter.
 | agouti | `Ay` sable, `aw` wolf sable, `at` tan points, `a` recessive black |
 | merle | `M` merle, `m` not merle |
 
-Write a pair as `B/b` or `Bb`. If you don't know an allele, keep the slash and put a bar between the
-alternatives: `B/B|b` is one `B`, and one that's either `B` or `b`. Anything else is rejected with its
-position.
+To give a parent by its genotype, type all six loci in any order, inside one pair of quotes.
 
-## Looks and earlier puppies
-    tmp/coats "looks red; B/b" "looks black" --had "black, black, liver"
+    $ tmp/coats "E/E B/b D/D ky/ky at/at M/m" "E/E B/B|b D/D ky/ky at/at M/m"
+    7/16  43.8%  blue merle with tan points
+    7/32  21.9%  black with tan points
+    7/32  21.9%  double blue merle with tan points  [Health warning: may be deaf or blind]
+    1/16   6.3%  liver merle with tan points
+    1/32   3.1%  double liver merle with tan points  [Health warning: may be deaf or blind]
+    1/32   3.1%  liver with tan points
 
-Either parent may be the word `looks` and a coat's name, as the list prints it. Capitals and extra
-spaces in these don't matter. A semicolon and one to six tested loci may follow, typed as above.
-Hidden merle can't be seen, so no name has a "(hidden …)" part, and a red fits a dog with no, one or
-two `M`. An unknown name is rejected with its position, and a guide to how names are made.
+    Each puppy's chance of being a double merle is 1/4.
+    The alternatives of each either-or are counted as equally likely.
+    Saved the picture as litter.svg
 
-**A look is taken at its word, though faint merle is easily missed.** A dog that's given as "sable"
-is counted as having no merle, so no risk of double merles is shown for it. A plain sable is any name
-with "sable" and without "merle". The list and the picture have the note
+Write a pair as `B/b` or `Bb`. Here capitals matter. If you don't know an allele, keep the slash and
+put a bar between the alternatives. So `B/B|b` is one `B`, and one that's either `B` or `b`.
+Anything else is refused with its position, including any other allele, such as grizzle, cocoa or a
+length of merle.
 
-    Merle is easily missed on a sable. These chances hold only if none was missed.
+If you have just some tests, put one to six loci after a look and a semicolon, as in the next
+example. Tests that can't fit the look are refused.
 
-if a parent looks plain sable and its typed alleles don't rule out `M`, or if an earlier puppy is a
-plain sable and some possible coat carries merle, hidden or not, whatever `--top` shows. **Merle can
-be missed on other coats too, and they get no note.**
+## Giving earlier puppies
+Puppies that these same two parents have had say something about what they carry. Name them after
+`--had`, with commas between, and the list gives the chances for the next puppy.
 
-`--had` gives up to 20 puppies of these same two parents, by those names, with commas between. It may
-be repeated, and works with plain genotypes too. **Give whole litters, since picking unusual puppies
-skews the chances.**
+    $ tmp/coats "looks black; E/E KB/KB" "looks liver" --had "black, black, liver"
+    401/856  46.8%  black
+    401/856  46.8%  liver
+     27/856   3.2%  blue
+     27/856   3.2%  lilac
 
-Each allele of a locus that isn't typed starts as an either-or of all that locus's alleles, whatever
-the breed. Only the genotypes that fit the look are kept, so a black dog is `B/b` two times in three.
-Each pair of genotypes is then weighed by its chance of having had the puppies, and the list gives
-the chances for the next puppy. Tests that can't fit the look are refused, and so are puppies that no
-such pair could have had.
+    Untested alleles start out equally likely, whatever the breed.
+    Saved the picture as litter.svg
 
-## Just the likeliest coats
-    tmp/coats "looks black" "looks black" --top 2
+**Give whole litters, since picking unusual puppies skews the chances.** You may give up to 20
+puppies in all. `--had` may be repeated, and works with genotypes too. Puppies that the parents
+couldn't have had are refused.
 
-begins
+## Saving the picture
+`--out FILE` gives the picture another name. The picture is an SVG, so its name must end in `.svg`,
+in any mix of capitals, and any other is refused.
 
-    820/1323  62.0%  black
-    205/2646   7.7%  blue
-    205/2646   7.7%  liver
-    298/1323  22.5%  53 other coats
+**A run replaces the picture of that name without asking,** even through a link. But if the name
+leads, through one link or several, to one that doesn't end in `.svg`, the picture can't be saved.
+Whenever it can't be saved, the list is still printed, no file is made or changed, and the exit code
+is 1.
 
-`--top N` shows the N likeliest coats, and any with exactly the same chance as the Nth. The last line
-has the total chance and the count of the rest. If that would be one coat or none, all are shown. The
-notes are about the whole litter, as without `--top`. The picture has a card for each line, and the
-one for the rest has no portrait.
+## What's proved, and what's only tested
+The compiler proves these for every run that finishes. The proofs don't rule out a crash.
 
-If the rest include double merles, their line and their card say how many, give the total chance of
-just those, and have the warning:
+- **A genotype is never guessed at.** A valid one is read as just the alleles that you typed. Any
+  other is refused at its first mistake, unless it starts with the word `looks`.
+- **Impossible families are refused.** A parent is only accepted if some genotype fits both its look
+  and its tests. Once they're read, earlier puppies are refused just when no such parents could have
+  had them all.
+- **The chances are right.** Each is the one that Mendel's laws give for the parents and puppies
+  that were read, and they add up to exactly one. Every possible coat is listed once, the likeliest
+  first, and no other is. `--top` loses no coat and changes no chance.
+- **Coats follow the order of dominance above.** A puppy is red just when it has two `e` alleles,
+  and brown and dilute decide the pigment of every coat. Merle patches are painted just on a coat
+  that has an `M` and isn't red.
+- **No double merle goes without its warning,** in the list or the picture, even among the rest. If
+  both parents may have `M`, there's a warning, whatever puppies they've had. This doesn't cover
+  faint merle, since a look that's neither red nor merle counts as having no `M`.
+- **Only a test can clear a red dog of merle.** Its chance of hiding merle is exact, and neither its
+  mate nor its puppies can make that zero.
+- **Only the picture is saved, and only under a name that ends in `.svg`** once links are followed.
+  This doesn't cover a link that another program makes at that name in the moment before the save. A
+  command that's refused, with exit code 2, lists nothing and changes no file.
 
-    5/8  62.5%  5 other coats, including 2 double merles (25.0% of all puppies)  [Health warning: may be deaf or blind]
+The proofs take the rules in src/rules/, the table of alleles and the order of dominance
+(`by_dominance` in src/coat.stet) as given. As a check on those, litters are also tested against
+Punnett squares, and against a slow model that tries each pair of parents in turn.
 
-N is a whole number from 1 to 999, in digits. If `--top` is repeated, each N must be good, and the
-last is used.
+The rest is only tested:
+- Tests check how the options, the looks and the puppies' names are read, including the limit of 20,
+  and that each DNA test and each puppy that you typed is then counted.
+- They check all the wording: the coats' names, the chances as they're printed, the order of ties,
+  the notes, the picture's captions, and the messages that refuse a command. That includes the total
+  chance of a double merle, in its note and among the rest, and which parent a note is about.
+- They check that links are followed, and that the file gets the name that you gave and holds the
+  picture.
+- They check how the picture looks, since the proofs stop at its SVG source. That covers the colors,
+  markings and labels of all 168 coats, and that long captions fit. The tests that draw it are
+  skipped on a machine that has no Chromium.
 
-## What's proved, and what's tested
-The proofs cover any run that finishes. They don't rule out a crash.
-
-### Reading a genotype
-Proved:
-- An accepted genotype is read as just the alleles that were typed, with each locus given once.
-- A valid genotype is never rejected, or taken for a look. Given two, and no `--had`, on a command
-  line that's accepted, the command succeeds unless printing or saving fails, or the picture's name
-  can't be followed to one that ends in `.svg`.
-- Unless the text starts with the word `looks`, a rejection has the position of the first mistake,
-  and the kind of mistake that's there. A bad pair with no slash, such as `Bx`, counts as one unknown
-  allele.
-- Nothing is listed or saved unless both parents and all the puppies were accepted.
-
-The proofs take the table of alleles and their symbols as given. That table is only tested, and so
-is printing a rejection, with its message and the caret under the mistake.
-
-### Reading looks and puppies
-Proved:
-- A parent is only accepted if some genotype fits it, and a family only if some pair of genotypes
-  does. Tests are found to fit a look just when some genotype fits both.
-- Once they're read, earlier puppies are refused just when no pair of genotypes that fits the parents
-  could have had them all. The puppy that's picked out is the first that can't go with those before
-  it.
-- A red's name, for a parent or a puppy, is read as saying nothing about merle.
-
-These are only tested: finding the word `looks`, the names, the semicolon and the commas; that each
-of the 160 names gives its own look, and no other name is accepted; the limit of 20; and the
-positions and messages of these refusals. The loci after a semicolon are read by the same proved code
-as a genotype, but it's only tested that they, and all the puppies, are then kept for the litter.
-
-### The command line
-Proved:
-- The picture is only ever saved under a name that ends in `.svg`, once any links have been followed,
-  and nothing else is saved. This doesn't cover a link that another program makes at that name in
-  the moment before the save.
-- A command that's refused, with exit code 2, lists nothing and changes no file.
-- The search for mistyped options never refuses a valid genotype, `--out`, `-o`, `--had`, `--top`
-  or `--help`.
-
-These are only tested:
-- That the picture gets the name that you gave, and that a wrong name is refused with its message.
-- Following links, and the message and exit code when they lead elsewhere.
-- That a mistyped option is named, with the one that's close, and is told from a mistyped genotype
-  that starts with two dashes.
-- That a file that's joined to `-o`, with or without `=`, is refused, and that an option with one
-  dash is told that it needs two.
-- Reading the N of `--top`: its digits, its range, its refusal, and that the last is used.
-
-### The litter
-Proved:
-- Each coat's chance is the one that Mendel's laws give, with an either-or shared evenly. Every pair
-  of genotypes that fits the looks and tests counts, by its exact chance of having had the earlier
-  puppies, and no other pair does. The chances add up to exactly one, and reducing one to a fraction
-  rounds nothing.
-- A coat is an outcome just when such a pair can have it, and only once. The likeliest come first.
-- A puppy's coat follows the order of dominance above. It's red just when it has two `e` alleles,
-  and is then given no dark markings. Brown and dilute decide the pigment of every coat, red or not.
-- A puppy counts as a double merle, which needs the warning, just when it has two `M` alleles.
-- Two `e/e` parents have only red puppies, and two `M/M` parents have only double merles.
-- If both parents may have `M`, even in an either-or or under a red coat, some outcome is a double
-  merle, whatever puppies they've had. This doesn't cover faint merle: a look that is neither red nor
-  merle counts as having no `M`.
-- If the typed alleles of both parents rule out `M`, no outcome is a merle.
-- For a parent that's given as looking red, the chance of hiding merle is exact. Only its typed
-  alleles can make that zero, and its mate and its puppies can't.
-
-The laws and the weights are written out in src/rules/mendel.stet, and dominance in `by_dominance` in
-src/coat.stet. As a check on both, crosses are also tested against Punnett squares, and families
-against a model that tries each pair in turn.
-
-### The likeliest coats
-A row is what a line and a card are made from: one coat, or the rest. Proved, with any N or none:
-- The coats that are shown keep their order and their chances. The rest come last, with the sum of
-  theirs, and the rows' chances add up to exactly one.
-- Each possible coat is either shown or among the rest, and only once. No other coat is either.
-- The N likeliest coats are shown, with any that tie with the Nth, and the others are the rest. If
-  that leaves fewer than two, or there's no `--top`, every coat is shown.
-- If both parents may have `M`, some row has a double merle, and so the warning, however small N is.
-
-### The list and the picture
-Proved:
-- The list and the picture are made from the rows for the parents, puppies and N that were read.
-- Each row has a printed line with its name, and a card.
-- A line ends with the warning just when it's for a double merle, or for the rest when they include
-  one. That row's card has the warning too.
-- The places that the cards are given don't overlap, are on the sheet, and are below the captions.
-- Merle patches are painted on a card just when it's for one coat that has an `M` and isn't red.
-  Their shapes are only tested.
-
-The picture's proofs stop at its markup, before that's turned into a file. These are only tested:
-- That each line and card shows its own row's chance, as a fraction and a percentage, and that each
-  card shows its name.
-- The order of ties, and the notes and captions. That includes the total chance of a double merle,
-  which parent a note on hidden merle is given to, and when there's the note on sables.
-- The words for the rest, with their counts and the percentage of their double merles, and that
-  their card has no portrait.
-- The names and the colors, on all 168 possible coats, and that a card with no double merle has no
-  warning.
-- That each dark marking is clearly darker than what it's painted on, and that a merle's stripes and
-  tips are a faded shade of its own pigment.
-- That the saved file holds the picture, that each shape it refers to exists, and that the sheet and
-  the cards are drawn at the sizes that the places assume.
-- What a reader sees. test/picture.py has Chromium draw all 168 cards, and looks at their noses,
-  markings, labels and warnings. It draws them again without each marking, to check that every one
-  that a card names can be seen. test/fit.py has it lay out long captions and fractions, and checks
-  that none is cut off. Both are skipped on a machine that has no Chromium.
+`stet prove --list-claims` lists all that's proved, and `stet test --scripts` runs the tests.
