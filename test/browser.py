@@ -16,9 +16,10 @@ def answer_of(page):
             reason.write("Chromium isn't installed")
         sys.exit(0)
 
-    flags = ["--headless", "--no-sandbox", "--allow-file-access-from-files", "--user-data-dir=profile"]
+    url = "file://" + os.path.abspath(page)
+    flags = ["--headless", "--no-sandbox", "--allow-file-access-from-files"]
     shown = subprocess.run(
-        [program, *flags, "--dump-dom", "file://" + os.path.abspath(page)],
+        [program, *flags, "--user-data-dir=profile", "--dump-dom", url],
         check=True, capture_output=True, text=True, timeout=120,
     ).stdout
     return json.loads(html.unescape(re.search("<body.*?>(.*)</body>", shown, re.S)[1]))

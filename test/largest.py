@@ -1,5 +1,5 @@
 #!/usr/bin/env python3
-# Runs the largest commands, and checks their lists' arithmetic, and their cards against their lines.
+# Runs the largest commands, and checks each list's sums, and its lines against its cards.
 from fractions import Fraction
 from xml.etree import ElementTree
 
