@@ -103,7 +103,11 @@ fn overlooked_mistake(arguments: [Text]) -> Text? {
   }
 
   candidates = possible_options(arguments)
-  candidates.filter_map(mistyped_option).first() else joined_file(candidates)
+  for candidate in candidates {
+    if mistyped_option(candidate) is some(message) { return message }
+  }
+
+  joined_file(candidates)
 }
 
 // The arguments that come before any --, and aren't an option's value.
